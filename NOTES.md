@@ -1,0 +1,14 @@
+# Notes
+
+## Open questions about the spec
+- **May a node be in only one of the two graphs?** Decided: no. While it had no next hop it wouldn't reach the destination, and other changes would have to wait for it with no loop in sight. Such graphs are refused, and the node is named.
+- **Should an audit object to a plan that's safe, but slower than it need be?** Decided: no. Rule 3 binds the planner, and a person may have other reasons to wait.
+- **Does a plan need the fewest rounds?** Decided: no. The spec asks only that no round has room for one more change.
+
+## Rules that must always hold
+1. My traffic reaches the destination from every node, whichever of a round's changes have landed.
+2. Each node whose next hop differs changes exactly once, and no other node is touched.
+3. A change waits only if adding it to the round could create a loop.
+4. If both of my graphs are sound, I get a plan.
+5. An audit passes my plan exactly when it keeps rules 1 and 2.
+6. When an audit shows me a loop, my plan can really get into that state, and traffic really circles there.
