@@ -1,0 +1,64 @@
+part of routes
+
+// Whether each node of the path forwards to the next, and the last to `end`.
+spec fn is_walk(hops: [Size], path: [Size], end: Int) -> Bool {
+  (every i in 0..path.size { path[i] < hops.size })
+    and (every i in 1..path.size { hops[path[i - 1]] == path[i] })
+    and (path.size == 0 or hops[path[path.size - 1]] == end)
+}
+
+pub proof fn destination_arrives(hops: [Size]) {
+  claim arrives(hops, hops.size)
+
+  arrives_in_time(hops, hops.size, Steps { count: 0 })
+}
+
+proof fn arrives_in_time(hops: [Size], node: Int, steps: Steps) {
+  require arrives_within(hops, node, steps.count)
+  claim arrives(hops, node)
+}
+
+pub proof fn arrives_by_next_hop(hops: [Size], node: Int) {
+  require 0 <= node < hops.size, arrives(hops, hops[node])
+  claim arrives(hops, node)
+
+  prove every steps: Steps {
+    if arrives_within(hops, hops[node], steps.count) { arrives(hops, node) }
+  } by {
+    prove arrives_within(hops, hops[node], max(steps.count, 0))
+    arrives_in_time(hops, node, Steps { count: max(steps.count, 0) + 1 })
+  }
+}
+
+proof fn walk_arrives(hops: [Size], path: [Size], end: Int) {
+  require is_walk(hops, path, end), end == hops.size or arrives(hops, end)
+  claim every node in path { arrives(hops, node) }
+  decreases path.size
+
+  destination_arrives(hops)
+  if path.last() is some(last) {
+    arrives_by_next_hop(hops, last)
+    walk_arrives(hops, path[..path.size - 1], last)
+  }
+}
+
+proof fn stays_on_cycle(hops: [Size], cycle: [Size], at: Int, steps: Int) {
+  require is_cycle(hops, cycle), 0 <= at < cycle.size
+  claim not arrives_within(hops, cycle[at], steps)
+  decreases max(steps, 0)
+
+  if steps > 0 {
+    stays_on_cycle(hops, cycle, if at + 1 < cycle.size { at + 1 } else { 0 }, steps - 1)
+  }
+}
+
+pub proof fn cycle_never_arrives(hops: [Size], cycle: [Size]) {
+  require is_cycle(hops, cycle)
+  claim not all_arrive(hops)
+
+  prove every steps: Steps { not arrives_within(hops, cycle[0], steps.count) } by {
+    stays_on_cycle(hops, cycle, 0, steps.count)
+  }
+
+  prove not arrives(hops, cycle[0])
+}

@@ -1,0 +1,78 @@
+// One next-hop graph, with numbers for nodes. In a list `hops`, node n forwards to `hops[n]`, and
+// the destination has the number `hops.size`.
+
+part proofs/routes
+
+// Whether every next hop is a node or the destination.
+pub spec fn is_graph(hops: [Size]) -> Bool {
+  every node in 0..hops.size { hops[node] <= hops.size }
+}
+
+// Whether traffic from this node gets to the destination in at most this many steps.
+pub spec fn arrives_within(hops: [Size], node: Int, steps: Int) -> Bool {
+  decreases max(steps, 0)
+
+  node == hops.size
+    or (steps > 0 and 0 <= node < hops.size and arrives_within(hops, hops[node], steps - 1))
+}
+
+pub spec data Steps { count: Int }
+
+pub spec fn arrives(hops: [Size], node: Int) -> Bool {
+  any steps: Steps { arrives_within(hops, node, steps.count) }
+}
+
+pub spec fn all_arrive(hops: [Size]) -> Bool {
+  every node in 0..hops.size { arrives(hops, node) }
+}
+
+// Whether each of these nodes forwards to the next, and the last to the first.
+pub spec fn is_cycle(hops: [Size], cycle: [Size]) -> Bool {
+  cycle.size > 0
+    and (every i in 0..cycle.size { cycle[i] < hops.size })
+    and (every i in 1..cycle.size { hops[cycle[i - 1]] == cycle[i] })
+    and hops[cycle[cycle.size - 1]] == cycle[0]
+}
+
+// Returns a cycle, or none if every node reaches the destination. It follows each hop once.
+pub fn find_cycle(hops: [Size]) -> List<Size>? {
+  proved require is_graph(hops)
+  claim (result is none) == all_arrive(hops)
+  claim if result is some(cycle) { is_cycle(hops, cycle) }
+  claim terminates
+
+  var is_seen = List.filled(hops.size, false), path = List<Size>()
+  for start in 0..hops.size {
+    invariant is_seen.size == hops.size
+    invariant every n in 0..hops.size {
+      if is_seen[n] or n < start { arrives(hops, n) }
+    }
+
+    path.clear()
+    var node: Size = start
+    while node < hops.size and not is_seen[node] {
+      invariant is_seen.size == hops.size and node <= hops.size
+      invariant is_walk(hops, path, node)
+      invariant start == if path.size == 0 { node } else { path[0] }
+      invariant every n in 0..hops.size {
+        if is_seen[n] { path.has(n) or arrives(hops, n) }
+      }
+
+      decreases is_seen.count(seen => not seen)
+
+      is_seen[node] = true
+      path.push(node)
+      node = hops[node]
+    }
+
+    // Unless the walk met itself, it ended at the destination or joined a walk that did.
+    if path.find(node) is some(at) {
+      proof cycle_never_arrives(hops, path[at..])
+      return copy path[at..]
+    }
+
+    proof walk_arrives(hops, path, node)
+  }
+
+  none
+}
