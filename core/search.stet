@@ -1,0 +1,91 @@
+// Decides whether one more change fits in a round.
+//
+// A loop uses one hop of each node on it, so some subset of a round can loop exactly when the union
+// of the possible steps has a cycle. If that union has none yet, a node's new hop adds one exactly
+// when it leads back to the node.
+import ./rollout { Graphs, Stage, can_occur, is_safe, may_step }
+import ./routes { Steps, all_arrive, arrives, arrives_within }
+
+part proofs/search
+
+// Scratch space. A node has been seen if its mark is the current search's number, so that a search
+// costs only as much as it visits.
+pub type Search { marks: List<Int>, number: Int }
+  claim every node in 0..@marks.size { @marks[node] <= @number }
+
+pub spec fn Search.suits(self, graphs: Graphs) -> Bool { @marks.size == graphs.node_count() + 1 }
+
+pub fn Search.new(graphs: Graphs) -> Search {
+  claim result.suits(graphs)
+
+  Search { marks: List.filled(graphs.node_count() + 1, 0), number: 0 }
+}
+
+// Whether these nodes are all different, and each may be forwarding to the next.
+pub spec fn is_path(graphs: Graphs, stages: [Stage], path: [Size]) -> Bool {
+  (every i in 1..path.size { may_step(graphs, stages, path[i - 1], path[i]) })
+    and every j in 0..path.size {
+      every i in 0..j { path[i] != path[j] }
+    }
+}
+
+pub spec fn is_loop(graphs: Graphs, stages: [Stage], cycle: [Size]) -> Bool {
+  cycle.size > 0
+    and is_path(graphs, stages, cycle)
+    and may_step(graphs, stages, cycle[cycle.size - 1], cycle[0])
+}
+
+// Returns a loop that could form if `node` joined the round, or none if it can join safely.
+pub fn Search.find_loop(edit self, graphs: Graphs, stages: [Stage], node: Size) -> List<Size>? {
+  proved require @suits(graphs) and stages.size == graphs.node_count()
+  proved require node < stages.size and stages[node] == :waiting and is_safe(graphs, stages)
+  spec joined = stages.with_item_at(node, :changing)
+
+  claim (result is none) == is_safe(graphs, joined)
+  claim if result is some(cycle) { is_loop(graphs, joined, cycle) }
+  claim @suits(graphs)
+  claim terminates
+
+  start = graphs.new_hops[node]
+  @number += 1
+  @marks[start] = @number
+  var path: List<Size> = [start]
+  while path.last() is some(last) {
+    invariant @suits(graphs) and @marks[start] == @number
+    invariant every n in 0..@marks.size { @marks[n] <= @number }
+    invariant is_path(graphs, stages, path) and (path.size == 0 or path[0] == start)
+    invariant every i in 0..path.size { path[i] < @marks.size and @marks[path[i]] == @number }
+    invariant every n in 0..stages.size {
+      if @marks[n] == @number and not path.has(n) {
+        n != node and unseen_step(graphs, stages, @marks, @number, n) is none
+      }
+    }
+
+    decreases (@marks.count(mark => mark != @number), path.size)
+
+    if last == node {
+      proof loop_is_unsafe(graphs, joined, path)
+      return path
+    }
+
+    if unseen_step(graphs, stages, @marks, @number, last) is some(next) {
+      @marks[next] = @number
+      path.push(next)
+    } else {
+      _ = path.pop()
+    }
+  }
+
+  proof joins_safely(graphs, stages, node, @marks.map(mark => mark == @number))
+  none
+}
+
+// The old hop is tried first, which favors loops that need few changes to have landed.
+fn unseen_step(graphs: Graphs, stages: [Stage], marks: [Int], seen: Int, node: Size) -> Size? {
+  if node == graphs.node_count() { return none }
+  old_hop = graphs.old_hops[node]
+  if stages[node] != :changed and marks[old_hop] != seen { return old_hop }
+  new_hop = graphs.new_hops[node]
+  if stages[node] != :waiting and marks[new_hop] != seen { return new_hop }
+  none
+}
