@@ -44,3 +44,35 @@ pub spec fn is_safe(graphs: Graphs, stages: [Stage]) -> Bool {
     if can_occur(graphs, stages, hops) { all_arrive(hops) }
   }
 }
+
+// How many times these rounds change a node.
+pub spec fn times_changed(rounds: [List<Size>], node: Int) -> Int {
+  rounds.sum(round => round.count(member => member == node))
+}
+
+// Each node's stage while `round` is under way, once the earlier rounds have landed.
+pub spec fn stages_during(graphs: Graphs, earlier: [List<Size>], round: [Size]) -> [Stage] {
+  range_list(0, graphs.node_count()).map(node => stage_during(earlier, round, node))
+}
+
+pub spec fn stage_during(earlier: [List<Size>], round: [Size], node: Int) -> Stage {
+  if times_changed(earlier, node) > 0 { return :changed }
+  if round.any(member => member == node) { :changing } else { :waiting }
+}
+
+pub spec fn every_round_is_safe(graphs: Graphs, rounds: [List<Size>]) -> Bool {
+  every r in 0..rounds.size {
+    is_safe(graphs, stages_during(graphs, rounds[..r], rounds[r]))
+  }
+}
+
+// Whether each node that differs changes exactly once, and nothing else is touched.
+pub spec fn changes_each_once(graphs: Graphs, rounds: [List<Size>]) -> Bool {
+  (every round in rounds {
+    every node in round { node < graphs.node_count() }
+  })
+    and every node in 0..graphs.node_count() {
+      times_changed(rounds, node)
+        == if graphs.old_hops[node] == graphs.new_hops[node] { 0 } else { 1 }
+    }
+}

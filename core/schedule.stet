@@ -1,0 +1,84 @@
+// A plan that's built one change at a time, and is safe at every point.
+import ./rollout {
+  Graphs, Stage, can_occur, every_round_is_safe, is_safe, stage_during, stages_during,
+  times_changed,
+}
+import ./routes { all_arrive }
+import ./search { Search, is_loop }
+
+pub type Schedule {
+  pub readonly graphs: Graphs,
+  pub readonly rounds: List<List<Size>>,
+  pub readonly open_round: List<Size>,
+  pub readonly stages: List<Stage>,
+  search: Search,
+}
+  claim @stages == stages_during(@graphs, @rounds, @open_round)
+  claim every_round_is_safe(@graphs, @rounds) and is_safe(@graphs, @stages)
+  claim @search.suits(@graphs)
+  // A node that has left the waiting stage is listed once, and no other is listed.
+  claim every node in 0..@stages.size {
+    times_changed(@rounds, node) + @open_round.count(member => member == node)
+      == if @stages[node] == :waiting { 0 } else { 1 }
+  }
+  claim every node in @open_round { node < @stages.size }
+  claim every round in @rounds {
+    every node in round { node < @stages.size }
+  }
+
+pub fn Schedule.new(take graphs: Graphs) -> Schedule {
+  claim result.graphs == old graphs and result.rounds == [] and result.open_round == []
+
+  stages = List.filled(graphs.node_count(), Stage.waiting)
+  prove every hops: List<Size> {
+    if can_occur(graphs, stages, hops) { hops == graphs.old_hops }
+  }
+
+  Schedule { search: Search(graphs), graphs, rounds: [], open_round: [], stages }
+}
+
+// Adds a node's change to the open round, or else returns the loop that it could create.
+pub fn Schedule.try_add(edit self, node: Size) -> List<Size>? {
+  proved require node < @stages.size and @stages[node] == :waiting
+  spec joined = (old @stages).with_item_at(node, :changing)
+
+  claim (result is none) == is_safe(@graphs, joined)
+  claim if result is some(cycle) {
+    is_loop(@graphs, joined, cycle) and @open_round == old @open_round and @stages == old @stages
+  } else {
+    @open_round == old @open_round + [node] and @stages == joined
+  }
+
+  claim @graphs == old @graphs and @rounds == old @rounds
+
+  if @search.find_loop(@graphs, @stages, node) is some(cycle) { return cycle }
+  @stages[node] = :changing
+  @open_round.push(node)
+  none
+}
+
+// Lands all of the open round's changes, and opens another.
+pub fn Schedule.end_round(edit self) {
+  claim @rounds == old @rounds + [old @open_round] and @open_round == []
+  claim @graphs == old @graphs
+  claim every node in 0..@stages.size {
+    (@stages[node] == :waiting) == (old @stages[node] == :waiting)
+  }
+
+  spec during = @stages
+  for at, node in @open_round {
+    invariant @stages.size == during.size
+    invariant every n in 0..during.size {
+      @stages[n] == if @open_round[..at].has(n) { :changed } else { during[n] }
+    }
+
+    @stages[node] = :changed
+  }
+
+  prove every hops: List<Size> {
+    if can_occur(@graphs, @stages, hops) { can_occur(@graphs, during, hops) }
+  }
+
+  @rounds.push(replace(edit @open_round, []))
+  prove every r in 0..@rounds.size { @rounds[..r] == (old @rounds)[..r] }
+}
