@@ -21,6 +21,7 @@ pub type Schedule {
     times_changed(@rounds, node) + @open_round.count(member => member == node)
       == if @stages[node] == :waiting { 0 } else { 1 }
   }
+  claim every node in 0..@stages.size { @stages[node] == :waiting or @graphs.differ_at(node) }
   claim every node in @open_round { node < @stages.size }
   claim every round in @rounds {
     every node in round { node < @stages.size }
@@ -39,7 +40,7 @@ pub fn Schedule.new(take graphs: Graphs) -> Schedule {
 
 // Adds a node's change to the open round, or else returns the loop that it could create.
 pub fn Schedule.try_add(edit self, node: Size) -> List<Size>? {
-  proved require node < @stages.size and @stages[node] == :waiting
+  proved require node < @stages.size and @stages[node] == :waiting and @graphs.differ_at(node)
   spec joined = (old @stages).with_item_at(node, :changing)
 
   claim (result is none) == is_safe(@graphs, joined)

@@ -1,0 +1,17 @@
+test "graphs that agree need no rounds" {
+  expect plan(Graphs([], [])) == []
+  expect plan(Graphs([1, 2], [1, 2])) == []
+}
+
+test "changes that can't loop share a round, and a node that agrees is left out" {
+  expect plan(Graphs([1, 2, 3], [3, 3, 3])) == [[0, 1]]
+}
+
+test "a chain is reversed one node at a time" {
+  expect plan(Graphs([1, 2, 3, 4], [4, 0, 1, 2])) == [[0], [1], [2], [3]]
+  expect plan(Graphs([4, 0, 1, 2], [1, 2, 3, 4])) == [[3], [2], [1], [0]]
+}
+
+test "of two changes that only loop together, the lower node goes first" {
+  expect plan(Graphs([4, 2, 4, 0], [1, 4, 3, 4])) == [[0, 1, 3], [2]]
+}
