@@ -12,7 +12,7 @@ pub proof fn loop_is_unsafe(graphs: Graphs, stages: [Stage], cycle: [Size]) {
   routes.cycle_never_arrives(hops, cycle)
 }
 
-spec fn following(cycle: [Size], at: Int) -> Size {
+pub spec fn following(cycle: [Size], at: Int) -> Size {
   require 0 <= at < cycle.size
 
   if at + 1 < cycle.size { cycle[at + 1] } else { cycle[0] }

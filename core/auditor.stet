@@ -1,0 +1,111 @@
+// Checks a plan that someone else wrote.
+import ./flaw { Flaw, Loop }
+import ./rollout {
+  Graphs, Stage, can_occur, changes_each_once, every_round_is_safe, is_safe, may_step,
+  stages_during, times_changed,
+}
+import ./routes { is_cycle }
+import ./schedule { Schedule }
+import ./search { following, is_loop }
+
+part proofs/auditor
+
+// The graph once the earlier rounds have landed, and these changes too.
+pub spec fn hops_after(graphs: Graphs, earlier: [List<Size>], landed: [Size]) -> [Size] {
+  range_list(0, graphs.node_count()).map(node => {
+    has_landed = times_changed(earlier, node) > 0 or landed.any(member => member == node)
+    if has_landed { graphs.new_hops[node] } else { graphs.old_hops[node] }
+  })
+}
+
+// Whether a plan really has this flaw.
+pub spec fn has_flaw(graphs: Graphs, rounds: [List<Size>], flaw: Flaw<Size>) -> Bool {
+  match flaw {
+    :unchanged(node) => times_changed(rounds, node) > 0
+      and (node >= graphs.node_count() or graphs.old_hops[node] == graphs.new_hops[node])
+    :repeated(node) => node < graphs.node_count() and times_changed(rounds, node) > 1
+    :omitted(node) => node < graphs.node_count()
+      and times_changed(rounds, node) == 0
+      and graphs.old_hops[node] != graphs.new_hops[node]
+    :loops(state) => state.round_index < rounds.size
+      and (every node in state.landed { rounds[state.round_index].has(node) })
+      and is_cycle(hops_after(graphs, rounds[..state.round_index], state.landed), state.cycle)
+  }
+}
+
+// Returns the first flaw in the plan's own order, or none if it has none.
+pub fn audit(graphs: Graphs, rounds: [List<Size>]) -> Flaw<Size>? {
+  claim (result is none)
+    == (changes_each_once(graphs, rounds) and every_round_is_safe(graphs, rounds))
+  claim if result is some(flaw) { has_flaw(graphs, rounds, flaw) }
+  claim terminates
+
+  var schedule = Schedule(graphs)
+  for round_index in 0..rounds.size {
+    invariant schedule.graphs == graphs
+    invariant schedule.rounds == rounds[..round_index] and schedule.open_round == []
+
+    if replay_round(edit schedule, rounds, round_index) is some(flaw) {
+      proof flaw_breaks_a_rule(graphs, rounds, flaw)
+      return flaw
+    }
+
+    schedule.end_round()
+  }
+
+  for node, stage in schedule.stages {
+    if stage == :waiting and graphs.differ_at(node) { return :omitted(node) }
+  }
+
+  none
+}
+
+fn replay_round(edit schedule: Schedule, rounds: [List<Size>], round_index: Size) -> Flaw<Size>? {
+  proved require round_index < rounds.size
+  proved require schedule.rounds == rounds[..round_index] and schedule.open_round == []
+  claim schedule.graphs == old schedule.graphs and schedule.rounds == old schedule.rounds
+  claim if result is some(flaw) {
+    has_flaw(schedule.graphs, rounds, flaw)
+  } else {
+    schedule.open_round == rounds[round_index]
+  }
+
+  round = rounds[round_index]
+  for at, node in round {
+    invariant schedule.graphs == old schedule.graphs and schedule.rounds == old schedule.rounds
+    invariant schedule.open_round == round[..at]
+
+    proof entry_is_counted(rounds, round_index, at)
+    if node >= schedule.graphs.node_count() or not schedule.graphs.differ_at(node) {
+      return :unchanged(node)
+    }
+
+    if schedule.stages[node] != :waiting { return :repeated(node) }
+    if schedule.try_add(node) is some(cycle) {
+      landed = changes_on_cycle(schedule.graphs, schedule.stages, cycle)
+      prove every member in landed { member == node or round[..at].has(member) }
+      proof landing_closes_cycle(
+        schedule.graphs, schedule.rounds, schedule.open_round, node, cycle, landed,
+      )
+      return :loops(Loop { round_index, landed, cycle })
+    }
+  }
+
+  none
+}
+
+// The changes of the open round that have to land for traffic to take this cycle.
+fn changes_on_cycle(graphs: Graphs, stages: [Stage], cycle: [Size]) -> List<Size> {
+  proved require stages.size == graphs.node_count() and every node in cycle { node < stages.size }
+  claim lists_needed(graphs, stages, cycle, cycle.size, result)
+
+  var landed = List<Size>()
+  for at, node in cycle {
+    invariant lists_needed(graphs, stages, cycle, at, landed)
+
+    next = if at + 1 < cycle.size { cycle[at + 1] } else { cycle[0] }
+    if stages[node] != :changed and next != graphs.old_hops[node] { landed.push(node) }
+  }
+
+  landed
+}

@@ -1,0 +1,73 @@
+part of auditor
+
+proof fn entry_is_counted(rounds: [List<Size>], r: Size, at: Size) {
+  require r < rounds.size, at < rounds[r].size
+
+  spec node = rounds[r][at]
+
+  claim times_changed(rounds[..r], node) >= 0
+  claim times_changed(rounds, node)
+    > times_changed(rounds[..r], node) + rounds[r][..at].count(member => member == node)
+}
+
+spec fn is_needed(graphs: Graphs, stages: [Stage], cycle: [Size], at: Int) -> Bool {
+  0 <= at < cycle.size
+    and cycle[at] < min(stages.size, graphs.node_count())
+    and stages[cycle[at]] != :changed
+    and following(cycle, at) != graphs.old_hops[cycle[at]]
+}
+
+// Whether `landed` has just those changes that the cycle's first `count` steps need.
+spec fn lists_needed(
+  graphs: Graphs,
+  stages: [Stage],
+  cycle: [Size],
+  count: Int,
+  landed: [Size],
+) -> Bool {
+  (every at in 0..count {
+    if is_needed(graphs, stages, cycle, at) { landed.has(cycle[at]) }
+  })
+    and every node in landed {
+      any at in 0..count { is_needed(graphs, stages, cycle, at) and cycle[at] == node }
+    }
+}
+
+proof fn landing_closes_cycle(
+  graphs: Graphs,
+  earlier: [List<Size>],
+  round: [Size],
+  added: Size,
+  cycle: [Size],
+  landed: [Size],
+) {
+  spec stages = stages_during(graphs, earlier, round)
+
+  require added < stages.size, stages[added] == :waiting
+  require is_loop(graphs, stages.with_item_at(added, :changing), cycle)
+  require lists_needed(graphs, stages, cycle, cycle.size, landed)
+
+  claim is_cycle(hops_after(graphs, earlier, landed), cycle)
+
+  hops = hops_after(graphs, earlier, landed)
+  prove every at in 0..cycle.size {
+    cycle[at] < hops.size and hops[cycle[at]] == following(cycle, at)
+  } by {
+    prove may_step(graphs, stages.with_item_at(added, :changing), cycle[at], following(cycle, at))
+    prove landed.has(cycle[at]) == is_needed(graphs, stages, cycle, at)
+  }
+}
+
+proof fn flaw_breaks_a_rule(graphs: Graphs, rounds: [List<Size>], flaw: Flaw<Size>) {
+  require has_flaw(graphs, rounds, flaw)
+  claim not (changes_each_once(graphs, rounds) and every_round_is_safe(graphs, rounds))
+
+  if flaw is :loops(state) {
+    earlier = rounds[..state.round_index]
+    stages = stages_during(graphs, earlier, rounds[state.round_index])
+    hops = hops_after(graphs, earlier, state.landed)
+    routes.cycle_never_arrives(hops, state.cycle)
+    prove can_occur(graphs, stages, hops)
+    prove not is_safe(graphs, stages)
+  }
+}
