@@ -1,0 +1,67 @@
+// Checks the caller's graphs, and numbers their nodes as the other modules expect.
+import ./routes { all_arrive, find_cycle, is_graph }
+
+pub table Side | word: Str {
+  old_graph    | "old"
+  new_graph    | "new"
+}
+
+pub type Defect<Node: Owned> =
+  | no_next_hop(Node)  // One of the graphs mentions this node, and this one gives it no hop.
+  | cycle(List<Node>)  // Each of these nodes forwards to the next, and the last to the first.
+  | destination_forwards(Node)  // The destination would pass its traffic on to this node.
+
+// One of the graphs loses traffic by itself, so no plan could be safe.
+pub data BadGraph<Node: Owned> { side: Side, defect: Defect<Node> }
+
+// Returns every node that either graph gives a hop, and then the destination. A node's position is
+// its number.
+pub fn list_nodes<Node: Key + Copy + Owned>(
+  destination: Node,
+  old_hops: Map<Node, Node>,
+  new_hops: Map<Node, Node>,
+) -> Set<Node> {
+  var nodes = Set<Node>()
+  for node, _ in old_hops {
+    if node != destination { nodes.add(node) }
+  }
+
+  for node, _ in new_hops {
+    if node != destination { nodes.add(node) }
+  }
+
+  nodes.add(destination)
+  nodes
+}
+
+// Returns a graph in numbers, given what `list_nodes` returned.
+pub fn number_hops<Node: Key + Copy + Owned>(
+  nodes: Set<Node>,
+  hops: Map<Node, Node>,
+  side: Side,
+) -> List<Size> fails BadGraph<Node> {
+  count = nodes.size - 1
+  destination = nodes.key_at(count)
+
+  // Many tables mark the destination by pointing it at itself, which does no harm.
+  if hops.get(destination) is some(hop) and hop != destination {
+    fail BadGraph<Node> { side, defect: :destination_forwards(hop) }
+  }
+
+  var numbers = List<Size>()
+  for number in 0..count {
+    node = nodes.key_at(number)
+    hop = hops.get(node) else fail BadGraph<Node> { side, defect: :no_next_hop(node) }
+    numbers.push(nodes.position(hop) else fail BadGraph<Node> { side, defect: :no_next_hop(hop) })
+  }
+
+  if find_cycle(numbers) is some(cycle) {
+    fail BadGraph<Node> { side, defect: :cycle(name_all(nodes, cycle)) }
+  }
+
+  numbers
+}
+
+pub fn name_all<Node: Key + Copy + Owned>(nodes: Set<Node>, numbers: [Size]) -> List<Node> {
+  numbers.map(number => copy nodes.key_at(number))
+}
