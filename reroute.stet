@@ -3,13 +3,17 @@
 
 pub module
 
-import ./core/names { list_nodes, name_all, number_hops }
+import ./core/auditor
+import ./core/flaw
+import ./core/names { list_nodes, name_all, name_flaw, number_hops }
 import ./core/planner
 import ./core/rollout { Graphs }
 
 pub type BadGraph<Node: Owned> = names.BadGraph<Node>
 pub type Defect<Node: Owned> = names.Defect<Node>
 pub type Side = names.Side
+pub type Flaw<Node: Owned> = flaw.Flaw<Node>
+pub type Loop<Node: Owned> = flaw.Loop<Node>
 
 // A move from an old graph to a new one. A node can be anything that a Map can have as its key.
 pub type Migration<Node: Key + Copy + Owned> { nodes: Set<Node>, graphs: Graphs }
@@ -31,4 +35,20 @@ pub fn Migration.new(
 // order, but all of them have to land before the next round starts.
 pub fn Migration.plan(self) -> List<List<Node>> {
   planner.plan(@graphs).map(round => name_all(@nodes, round))
+}
+
+// Checks a plan in the form that `plan` returns. It gives none if the plan is safe and complete,
+// even if it waits longer than it has to.
+pub fn Migration.audit(self, rounds: [List<Node>]) -> Flaw<Node>? {
+  var numbered = List<List<Size>>()
+  for round in rounds {
+    var numbers = List<Size>()
+    for node in round {
+      numbers.push(@nodes.position(node) else return :unknown(node))
+    }
+
+    numbered.push(numbers)
+  }
+
+  name_flaw(@nodes, try auditor.audit(@graphs, numbered))
 }

@@ -21,6 +21,7 @@ pub spec fn hops_after(graphs: Graphs, earlier: [List<Size>], landed: [Size]) ->
 // Whether a plan really has this flaw.
 pub spec fn has_flaw(graphs: Graphs, rounds: [List<Size>], flaw: Flaw<Size>) -> Bool {
   match flaw {
+    :unknown(_) => false  // This is found while names are turned into numbers.
     :unchanged(node) => times_changed(rounds, node) > 0
       and (node >= graphs.node_count() or graphs.old_hops[node] == graphs.new_hops[node])
     :repeated(node) => node < graphs.node_count() and times_changed(rounds, node) > 1

@@ -1,6 +1,7 @@
 // What an audit can find wrong with a plan.
 
 pub type Flaw<Node: Owned> =
+  | unknown(Node)    // The plan names a node that's in neither graph.
   | unchanged(Node)  // The plan touches a node that's the same in both graphs.
   | repeated(Node)   // It changes a node more than once.
   | omitted(Node)    // It never changes a node that differs.

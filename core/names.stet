@@ -1,4 +1,5 @@
 // Checks the caller's graphs, and numbers their nodes as the other modules expect.
+import ./flaw { Flaw, Loop }
 import ./routes { all_arrive, find_cycle, is_graph }
 
 pub table Side | word: Str {
@@ -64,4 +65,15 @@ pub fn number_hops<Node: Key + Copy + Owned>(
 
 pub fn name_all<Node: Key + Copy + Owned>(nodes: Set<Node>, numbers: [Size]) -> List<Node> {
   numbers.map(number => copy nodes.key_at(number))
+}
+
+pub fn name_flaw<Node: Key + Copy + Owned>(nodes: Set<Node>, flaw: Flaw<Size>) -> Flaw<Node> {
+  match flaw {
+    :unknown(number) => :unknown(nodes.key_at(number))
+    :unchanged(number) => :unchanged(nodes.key_at(number))
+    :repeated(number) => :repeated(nodes.key_at(number))
+    :omitted(number) => :omitted(nodes.key_at(number))
+    :loops(Loop { round_index, landed, cycle }) =>
+      :loops(Loop { round_index, landed: name_all(nodes, landed), cycle: name_all(nodes, cycle) })
+  }
 }
