@@ -1,0 +1,172 @@
+// Holds the package to the spec's own words, by trying every subset of every round. The model uses
+// none of the package's code.
+import random
+import reroute { Flaw, Migration }
+
+const destination = 0
+
+type Hops = Map<Int, Int>
+type Rounds = List<List<Int>>
+data Model { old_hops: Hops, new_hops: Hops }
+
+fn reaches_destination(hops: Hops, start: Int) -> Bool {
+  var node = start
+  for _ in 0..=hops.size {
+    if node == destination { return true }
+    node = hops.get(node) else return false
+  }
+
+  false
+}
+
+fn is_sound(hops: Hops) -> Bool { hops.all((node, _) => reaches_destination(hops, node)) }
+
+fn Model.differing(self) -> List<Int> {
+  @old_hops.keys().filter(node => @old_hops[node] != @new_hops[node]).sorted()
+}
+
+fn Model.state_after(self, landed: [Int]) -> Hops {
+  var hops = copy @old_hops
+  for node in landed { hops[node] = @new_hops[node] }
+  hops
+}
+
+fn Model.survives_any_subset(self, landed: [Int], round: [Int]) -> Bool {
+  first = round.first() else return is_sound(@state_after(landed))
+  @survives_any_subset(landed, round[1..]) and @survives_any_subset(landed + [first], round[1..])
+}
+
+fn flatten(rounds: [List<Int>]) -> List<Int> { rounds.flat_map(round => round) }
+
+fn Model.accepts(self, rounds: Rounds) -> Bool {
+  if flatten(rounds).sorted() != @differing() { return false }
+  for index, round in rounds {
+    if not @survives_any_subset(flatten(rounds[..index]), round) { return false }
+  }
+
+  true
+}
+
+fn Model.check_plan(self) {
+  migration = Migration(destination, @old_hops, @new_hops)
+  rounds = migration.plan()
+  expect @accepts(rounds) and migration.audit(rounds) is none
+  for index, round in rounds {
+    expect not round.is_empty()
+    for postponed in flatten(rounds[index + 1..]) {
+      expect not @survives_any_subset(flatten(rounds[..index]), round + [postponed])
+    }
+  }
+}
+
+fn Model.check_audit(self, rounds: Rounds) {
+  verdict = Migration(destination, @old_hops, @new_hops).audit(rounds)
+  expect (verdict is none) == @accepts(rounds)
+  if verdict is some(flaw) { @check_flaw(rounds, flaw) }
+}
+
+fn Model.check_flaw(self, rounds: Rounds, flaw: Flaw<Int>) {
+  listed = flatten(rounds)
+  match flaw {
+    :unknown(node) => expect listed.has(node) and not @old_hops.has(node) and node != destination
+    :unchanged(node) => expect listed.has(node) and not @differing().has(node)
+    :repeated(node) => expect listed.count(other => other == node) > 1
+    :omitted(node) => expect @differing().has(node) and not listed.has(node)
+    :loops(state) => {
+      expect state.landed.all(node => rounds[state.round_index].has(node) and state.cycle.has(node))
+      hops = @state_after(flatten(rounds[..state.round_index]) + state.landed)
+      expect not is_sound(hops) and not state.cycle.is_empty()
+      for at, node in state.cycle {
+        expect hops[node] == state.cycle[(at + 1) % state.cycle.size]
+      }
+    }
+  }
+}
+
+// Every way to give the nodes from 1 to `size` a value below `base`.
+fn all_maps(size: Int, base: Int) -> List<Hops> {
+  List.filled_by(base.pow(size), code => {
+    Map.of_pairs(List.filled_by(size, digit => (digit + 1, code / base.pow(digit) % base)))
+  })
+}
+
+fn all_models(size: Int) -> List<Model> {
+  graphs = all_maps(size, size + 1).filter(is_sound)
+  graphs.flat_map(old_hops => graphs.map(new_hops => Model { old_hops, new_hops }))
+}
+
+// Each node forwards to one of the last few that were added, so a short reach makes long routes.
+fn random_graph(edit rng: random.Rng, size: Int) -> Hops {
+  var order = List.filled_by(size + 1, node => node), hops = Hops()
+  rng.shuffle(edit order[1..])
+  reach = 1 + rng.below(size)
+  for at in 1..=size { hops[order[at]] = order[at - 1 - rng.below(min(at, reach))] }
+  rng.shuffle(edit order[1..])
+  Map.of(order[1..], node => (node, hops[node]))
+}
+
+fn random_model(edit rng: random.Rng) -> Model {
+  size = 5 + rng.below(5)
+  Model { old_hops: random_graph(edit rng, size), new_hops: random_graph(edit rng, size) }
+}
+
+test "the plan is right for every pair of graphs of up to four nodes" {
+  set_time_limit(120s)
+  expect all_models(4).size == 125 * 125
+  for size in 0..=4 {
+    for model in all_models(size) { model.check_plan() }
+  }
+}
+
+test "the plan is right for larger random graphs" (seed: u64) {
+  var rng = random.new(seed)
+  random_model(edit rng).check_plan()
+}
+
+test "the audit is right however three nodes are put in rounds or left out" {
+  for model in all_models(3) {
+    for turns in all_maps(3, 4) {
+      model.check_audit(List.filled_by(3, index => turns.filter((_, turn) => turn == index).keys()))
+    }
+  }
+}
+
+test "the audit is right for random plans, with or without a stray entry" (
+  seed: u64,
+  has_stray: Bool,
+) {
+  var rng = random.new(seed)
+  model = random_model(edit rng)
+  var rounds = List.filled(1 + rng.below(6), List<Int>())
+  var nodes = model.differing()
+  if has_stray { nodes.push(rng.below(11)) }
+  rng.shuffle(edit nodes)
+  for node in nodes { rounds[rng.below(rounds.size)].push(node) }
+  model.check_audit(rounds)
+}
+
+// Of the destination and two nodes, each points at one of those, at a stranger, or has no entry.
+fn untidy_graphs() -> List<Hops> {
+  all_maps(3, 5).map(
+    hops => Map.of_pairs(hops.filter((_, hop) => hop != 4).map((node, hop) => (node - 1, hop)))
+  )
+}
+
+test "graphs are refused exactly when some node wouldn't reach the destination and stay there" {
+  graphs = untidy_graphs()
+  for old_hops in graphs {
+    for new_hops in graphs {
+      nodes = old_hops.keys() + new_hops.keys()
+      is_usable = [old_hops, new_hops].all(hops => {
+        (hops.get(destination) else destination) == destination
+          and nodes.all(node => reaches_destination(hops, node))
+      })
+
+      if is_usable {
+        _ = Migration(destination, old_hops, new_hops)
+      } else {
+        expect Migration(destination, old_hops, new_hops) fails _
+      }
+    }
+  }
+}
