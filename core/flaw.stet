@@ -11,3 +11,28 @@ pub type Flaw<Node: Owned> =
 // `round_index`, which counts from 0, only the changes in `landed` have. Each node of `cycle` then
 // forwards to the next, and the last to the first.
 pub data Loop<Node: Owned> { round_index: Size, landed: List<Node>, cycle: List<Node> }
+
+Flaw<Node: Owned + Shown> is Shown {
+  fn text(self) -> Text {
+    match self {
+      :unknown(node) => "{node} isn't in the graphs"
+      :unchanged(node) => "{node} is in the plan, but has nothing to change"
+      :repeated(node) => "{node} is in the plan more than once"
+      :omitted(node) => "{node} has to change, but isn't in the plan"
+      :loops(state) => "{state}"
+    }
+  }
+}
+
+// People count rounds from 1.
+Loop<Node: Owned + Shown> is Shown {
+  fn text(self) -> Text {
+    landed = @landed.map(node => "{node}").join(" and ")
+    "if round {@round_index + 1} lands first at {landed}, traffic circles {describe_cycle(@cycle)}"
+  }
+}
+
+pub fn describe_cycle<Node: Shown>(nodes: [Node]) -> Text {
+  names = nodes.map(node => "{node}")
+  (names + names.first_items(1)).join(" -> ")
+}

@@ -1,5 +1,5 @@
 // Checks the caller's graphs, and numbers their nodes as the other modules expect.
-import ./flaw { Flaw, Loop }
+import ./flaw { Flaw, Loop, describe_cycle }
 import ./routes { all_arrive, find_cycle, is_graph }
 
 pub table Side | word: Str {
@@ -14,6 +14,16 @@ pub type Defect<Node: Owned> =
 
 // One of the graphs loses traffic by itself, so no plan could be safe.
 pub data BadGraph<Node: Owned> { side: Side, defect: Defect<Node> }
+
+BadGraph<Node: Owned + Shown> is Shown {
+  fn text(self) -> Text {
+    match @defect {
+      :no_next_hop(node) => "the {@side.word} graph has no next hop for {node}"
+      :cycle(nodes) => "the {@side.word} graph has a loop: {describe_cycle(nodes)}"
+      :destination_forwards(hop) => "in the {@side.word} graph, the destination forwards to {hop}"
+    }
+  }
+}
 
 // Returns every node that either graph gives a hop, and then the destination. A node's position is
 // its number.

@@ -1,0 +1,26 @@
+import ./helpers { migration }
+
+fn refusal(old_hops: Str, new_hops: Str) -> Text {
+  _ = migration(old_hops, new_hops) catch e { return "{e}" }
+  "accepted"
+}
+
+test "a refusal says which graph is at fault, and where" {
+  expect refusal("a>z", "a>gw") == "the old graph has no next hop for z"
+  expect refusal("a>gw b>gw", "a>b b>a") == "the new graph has a loop: a -> b -> a"
+  expect refusal("a>gw gw>a", "a>gw") == "in the old graph, the destination forwards to a"
+}
+
+fn verdict(rounds: [List<Text>]) -> Text {
+  flaw = migration("a>gw b>c c>gw d>a", "a>b b>gw c>d d>gw").audit(rounds) else return "passed"
+  "{flaw}"
+}
+
+test "each flaw is described in words" {
+  expect verdict([["z"]]) == "z isn't in the graphs"
+  expect verdict([["gw"]]) == "gw is in the plan, but has nothing to change"
+  expect verdict([["b"], ["b"]]) == "b is in the plan more than once"
+  expect verdict([]) == "a has to change, but isn't in the plan"
+  expect verdict([["a", "c"]])
+    == "if round 1 lands first at a and c, traffic circles d -> a -> b -> c -> d"
+}
