@@ -1,0 +1,71 @@
+// Times a plan and its audit. The arguments are a shape and a number of nodes, as in "grid 90000".
+import random
+import reroute { Migration }
+
+type Shape =
+  | grid      // Two sets of shortest routes across a square grid.
+  | swaps     // A long chain, in which each pair of neighbors trades places.
+  | trees     // Two unrelated random trees.
+  | chains    // Two unrelated random chains.
+  | reversal  // A chain that turns around, which takes a round for each node.
+
+type Hops = Map<Int, Int>
+
+const destination = 0
+
+fn make_graph(edit rng: random.Rng, shape: Shape, size: Int, is_new: Bool) -> Hops {
+  var order = List.filled_by(size + 1, node => node)
+  match shape {
+    :grid => return grid_routes(edit rng, size)
+    :swaps => if is_new {
+      for at in 1..size by 2 { order.swap(at, at + 1) }
+    }
+    :trees | :chains => rng.shuffle(edit order[1..])
+    :reversal => if is_new { order[1..].reverse() }
+  }
+
+  var hops = Hops()
+  for at in 1..=size {
+    hops[order[at]] = order[if shape == :trees { rng.below(at) } else { at - 1 }]
+  }
+
+  hops
+}
+
+fn grid_routes(edit rng: random.Rng, size: Int) -> Hops {
+  width = size.isqrt()
+  var hops = Hops()
+  for node in 1..=size {
+    goes_left = node < width or (node % width > 0 and rng.below(2) == 0)
+    hops[node] = if goes_left { node - 1 } else { node - width }
+  }
+
+  hops
+}
+
+fn usage() -> u8 {
+  Log.line("usage: bench grid|swaps|trees|chains|reversal NODES")
+  2
+}
+
+fn main() -> u8 {
+  [shape_name, count] = Env.args() else return usage()
+  shape = Shape.from_name(shape_name) else return usage()
+  size = count.to_int() else return usage()
+  if size < 1 { return usage() }
+
+  var rng = random.new(1)
+  old_hops = make_graph(edit rng, shape, size, is_new: false)
+  new_hops = make_graph(edit rng, shape, size, is_new: true)
+
+  started = Clock.monotonic()
+  migration = Migration(destination, old_hops, new_hops)
+  rounds = migration.plan()
+  planned = Clock.monotonic()
+  if migration.audit(rounds) is some(flaw) { panic("the plan fails its own audit: {flaw}") }
+  audit_time = Clock.monotonic() - planned
+  Console.print(
+    "{rounds.size.with_noun("round", "rounds")}, planned in {(planned - started).ms()} ms, audited in {audit_time.ms()} ms"
+  )
+  0
+}
