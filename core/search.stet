@@ -3,22 +3,57 @@
 // A loop uses one hop of each node on it, so some subset of a round can loop exactly when the union
 // of the possible steps has a cycle. If that union has none yet, a node's new hop adds one exactly
 // when it leads back to the node.
+import graph
 import ./rollout { Graphs, Stage, can_occur, is_safe, may_step }
 import ./routes { Steps, all_arrive, arrives, arrives_within }
 
 part proofs/search
 
-// Scratch space. A node has been seen if its mark is the current search's number, so that a search
-// costs only as much as it visits.
-pub type Search { marks: List<Int>, number: Int }
+pub type Search {
+  // No hop of either graph goes up a level, so a search can skip all that's below where it began.
+  levels: List<u32>,
+  // A node has been seen if its mark is the current search's number, so nothing needs clearing.
+  marks: List<Int>,
+  number: Int,
+}
   claim every node in 0..@marks.size { @marks[node] <= @number }
 
-pub spec fn Search.suits(self, graphs: Graphs) -> Bool { @marks.size == graphs.node_count() + 1 }
+pub spec fn Search.suits(self, graphs: Graphs) -> Bool {
+  @marks.size == graphs.node_count() + 1 and never_climbs(graphs, @levels)
+}
+
+spec fn never_climbs(graphs: Graphs, levels: [u32]) -> Bool {
+  levels.size == graphs.node_count() + 1 and every node in 0..graphs.node_count() {
+    levels[graphs.old_hops[node]] <= levels[node] and levels[graphs.new_hops[node]] <= levels[node]
+  }
+}
 
 pub fn Search.new(graphs: Graphs) -> Search {
   claim result.suits(graphs)
 
-  Search { marks: List.filled(graphs.node_count() + 1, 0), number: 0 }
+  Search { levels: find_levels(graphs), marks: List.filled(graphs.node_count() + 1, 0), number: 0 }
+}
+
+// The levels are the strongly connected components of the two graphs together.
+fn find_levels(graphs: Graphs) -> List<u32> {
+  claim never_climbs(graphs, result)
+
+  both = graph.Graph.filled_by(graphs.node_count() + 1, (edit edges, node) => {
+    if node < graphs.node_count() {
+      edges.add(graphs.old_hops[node])
+      edges.add(graphs.new_hops[node])
+    }
+  })
+
+  // The library documents this order, but has no claim of it, and every round's safety rests on it.
+  levels = both.strongly_connected_components().labels
+  for node in 0..graphs.node_count() {
+    if max(levels[graphs.old_hops[node]], levels[graphs.new_hops[node]]) > levels[node] {
+      panic("a component is numbered after all that it leads to")
+    }
+  }
+
+  levels
 }
 
 // Whether these nodes are all different, and each may be forwarding to the next.
@@ -47,6 +82,7 @@ pub fn Search.find_loop(edit self, graphs: Graphs, stages: [Stage], node: Size) 
   claim terminates
 
   start = graphs.new_hops[node]
+  floor = @levels[node]
   @number += 1
   @marks[start] = @number
   var path: List<Size> = [start]
@@ -57,7 +93,7 @@ pub fn Search.find_loop(edit self, graphs: Graphs, stages: [Stage], node: Size) 
     invariant every i in 0..path.size { path[i] < @marks.size and @marks[path[i]] == @number }
     invariant every n in 0..stages.size {
       if @marks[n] == @number and not path.has(n) {
-        n != node and unseen_step(graphs, stages, @marks, @number, n) is none
+        n != node and @next_step(graphs, stages, n, floor) is none
       }
     }
 
@@ -68,7 +104,7 @@ pub fn Search.find_loop(edit self, graphs: Graphs, stages: [Stage], node: Size) 
       return path
     }
 
-    if unseen_step(graphs, stages, @marks, @number, last) is some(next) {
+    if @next_step(graphs, stages, last, floor) is some(next) {
       @marks[next] = @number
       path.push(next)
     } else {
@@ -76,16 +112,25 @@ pub fn Search.find_loop(edit self, graphs: Graphs, stages: [Stage], node: Size) 
     }
   }
 
-  proof joins_safely(graphs, stages, node, @marks.map(mark => mark == @number))
+  proof joins_safely(
+    graphs,
+    stages,
+    node,
+    range_list(0, @marks.size).map(n => @marks[n] == @number or @levels[n] < floor),
+  )
   none
 }
 
 // The old hop is tried first, which favors loops that need few changes to have landed.
-fn unseen_step(graphs: Graphs, stages: [Stage], marks: [Int], seen: Int, node: Size) -> Size? {
+fn Search.next_step(self, graphs: Graphs, stages: [Stage], node: Size, floor: u32) -> Size? {
   if node == graphs.node_count() { return none }
   old_hop = graphs.old_hops[node]
-  if stages[node] != :changed and marks[old_hop] != seen { return old_hop }
+  if stages[node] != :changed and @needs_visit(old_hop, floor) { return old_hop }
   new_hop = graphs.new_hops[node]
-  if stages[node] != :waiting and marks[new_hop] != seen { return new_hop }
+  if stages[node] != :waiting and @needs_visit(new_hop, floor) { return new_hop }
   none
+}
+
+fn Search.needs_visit(self, node: Size, floor: u32) -> Bool {
+  @marks[node] != @number and @levels[node] >= floor
 }

@@ -60,3 +60,18 @@ test "a node can be a record" {
   new_hops = Map.of_pairs([(left, right), (right, uplink)])
   expect Migration(uplink, old_hops, new_hops).plan() == [[right], [left]]
 }
+
+// If each search ran on to the destination, this would take minutes.
+test "local changes along a very long chain are planned and audited in time" {
+  size = 300_000
+  var old_hops = Map<Int, Int>(), new_hops = Map<Int, Int>()
+  for node in 1..=size {
+    old_hops[node] = node - 1
+    new_hops[node] = if node % 2 == 1 { node + 1 } else { max(node - 3, 0) }
+  }
+
+  swaps = Migration(0, old_hops, new_hops)
+  rounds = swaps.plan()
+  expect rounds.map(round => round.size) == [size / 2, size / 2]
+  expect swaps.audit(rounds) is none
+}
