@@ -5,9 +5,9 @@ pub module
 
 import ./core/auditor
 import ./core/flaw
-import ./core/names { list_nodes, name_all, name_flaw, number_hops }
-import ./core/planner
-import ./core/rollout { Graphs }
+import ./core/names { list_nodes, name_all, name_flaw, number_hops, numbers_of, stands_for }
+import ./core/planner { every_round_is_full }
+import ./core/rollout { Graphs, changes_each_once, every_round_is_safe }
 
 pub type BadGraph<Node: Owned> = names.BadGraph<Node>
 pub type Defect<Node: Owned> = names.Defect<Node>
@@ -17,6 +17,11 @@ pub type Loop<Node: Owned> = flaw.Loop<Node>
 
 // A move from an old graph to a new one. A node can be anything that a Map can have as its key.
 pub type Migration<Node: Key + Copy + Owned> { nodes: Set<Node>, graphs: Graphs }
+  claim @nodes.size == @graphs.node_count() + 1
+
+spec fn Migration.numbered(self, rounds: [List<Node>]) -> [List<Size>] {
+  rounds.map(round => numbers_of(@nodes, round))
+}
 
 // Each map gives every node's next hop. The destination needs none. This fails unless the graphs
 // have the same nodes, and in each of them every node reaches the destination.
@@ -25,6 +30,12 @@ pub fn Migration.new(
   old_hops: Map<Node, Node>,
   new_hops: Map<Node, Node>,
 ) -> Migration<Node> fails BadGraph<Node> {
+  claim if succeeds {
+    result.nodes.key_at(result.graphs.node_count()) == destination
+      and stands_for(result.nodes, result.graphs.old_hops, old_hops)
+      and stands_for(result.nodes, result.graphs.new_hops, new_hops)
+  }
+
   nodes = list_nodes(destination, old_hops, new_hops)
   graphs =
     Graphs(number_hops(nodes, old_hops, :old_graph), number_hops(nodes, new_hops, :new_graph))
@@ -34,16 +45,46 @@ pub fn Migration.new(
 // Returns the nodes to switch to their new hops, round by round. A round's changes may land in any
 // order, but all of them have to land before the next round starts.
 pub fn Migration.plan(self) -> List<List<Node>> {
+  claim every_round_is_safe(@graphs, @numbered(result))
+  claim changes_each_once(@graphs, @numbered(result))
+  claim every_round_is_full(@graphs, @numbered(result))
+  claim every round in result { round.size > 0 }
+  claim terminates
+
   planner.plan(@graphs).map(round => name_all(@nodes, round))
 }
 
 // Checks a plan in the form that `plan` returns. It gives none if the plan is safe and complete,
 // even if it waits longer than it has to.
 pub fn Migration.audit(self, rounds: [List<Node>]) -> Flaw<Node>? {
+  claim (result is none)
+    == (changes_each_once(@graphs, @numbered(rounds))
+      and every_round_is_safe(@graphs, @numbered(rounds)))
+  claim if result is some(:loops(state)) {
+    auditor.shows_loop(
+      @graphs,
+      @numbered(rounds),
+      state.round_index,
+      numbers_of(@nodes, state.landed),
+      numbers_of(@nodes, state.cycle),
+    )
+  }
+
+  claim terminates
+
   var numbered = List<List<Size>>()
-  for round in rounds {
+  for round_index, round in rounds {
+    invariant numbered == @numbered(rounds[..round_index])
+    invariant every numbers in numbered {
+      every n in numbers { n < @nodes.size }
+    }
+
     var numbers = List<Size>()
-    for node in round {
+    for at, node in round {
+      invariant numbers == numbers_of(@nodes, round[..at])
+      invariant every n in numbers { n < @nodes.size }
+
+      prove @nodes.has(node) or @numbered(rounds)[round_index][at] == @nodes.size
       numbers.push(@nodes.position(node) else return :unknown(node))
     }
 

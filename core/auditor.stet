@@ -18,6 +18,19 @@ pub spec fn hops_after(graphs: Graphs, earlier: [List<Size>], landed: [Size]) ->
   })
 }
 
+// Whether `landed` is part of that round, and sends traffic around `cycle`.
+pub spec fn shows_loop(
+  graphs: Graphs,
+  rounds: [List<Size>],
+  round_index: Int,
+  landed: [Size],
+  cycle: [Size],
+) -> Bool {
+  0 <= round_index < rounds.size
+    and (every node in landed { rounds[round_index].has(node) })
+    and is_cycle(hops_after(graphs, rounds[..round_index], landed), cycle)
+}
+
 // Whether a plan really has this flaw.
 pub spec fn has_flaw(graphs: Graphs, rounds: [List<Size>], flaw: Flaw<Size>) -> Bool {
   match flaw {
@@ -28,9 +41,7 @@ pub spec fn has_flaw(graphs: Graphs, rounds: [List<Size>], flaw: Flaw<Size>) -> 
     :omitted(node) => node < graphs.node_count()
       and times_changed(rounds, node) == 0
       and graphs.old_hops[node] != graphs.new_hops[node]
-    :loops(state) => state.round_index < rounds.size
-      and (every node in state.landed { rounds[state.round_index].has(node) })
-      and is_cycle(hops_after(graphs, rounds[..state.round_index], state.landed), state.cycle)
+    :loops(state) => shows_loop(graphs, rounds, state.round_index, state.landed, state.cycle)
   }
 }
 

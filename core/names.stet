@@ -25,6 +25,26 @@ BadGraph<Node: Owned + Shown> is Shown {
   }
 }
 
+// Whether `numbers` is the same graph as `hops`, with each node replaced by its position.
+pub spec fn stands_for<Node: Key + Copy + Owned>(
+  nodes: Set<Node>,
+  numbers: [Size],
+  hops: Map<Node, Node>,
+) -> Bool {
+  nodes.size == numbers.size + 1
+    and (every node, _ in hops { nodes.has(node) })
+    and every n in 0..numbers.size {
+      numbers[n] < nodes.size
+        and hops.get(nodes.key_at(n)) is some(hop)
+        and hop == nodes.key_at(numbers[n])
+    }
+}
+
+// A name that's unknown gets a number that no node has.
+pub spec fn numbers_of<Node: Key + Copy + Owned>(nodes: Set<Node>, names: [Node]) -> [Size] {
+  names.map(name => Size(nodes.position(name) else nodes.size))
+}
+
 // Returns every node that either graph gives a hop, and then the destination. A node's position is
 // its number.
 pub fn list_nodes<Node: Key + Copy + Owned>(
@@ -32,12 +52,26 @@ pub fn list_nodes<Node: Key + Copy + Owned>(
   old_hops: Map<Node, Node>,
   new_hops: Map<Node, Node>,
 ) -> Set<Node> {
+  claim result.size > 0 and result.key_at(result.size - 1) == destination
+  claim every node: Node {
+    result.has(node) == (node == destination or old_hops.has(node) or new_hops.has(node))
+  }
+
   var nodes = Set<Node>()
   for node, _ in old_hops {
+    invariant every n: Node {
+      nodes.has(n) == (n != destination and old_hops.has(n) and not _rest.has(n))
+    }
+
     if node != destination { nodes.add(node) }
   }
 
   for node, _ in new_hops {
+    invariant every n: Node {
+      nodes.has(n)
+        == (n != destination and (old_hops.has(n) or (new_hops.has(n) and not _rest.has(n))))
+    }
+
     if node != destination { nodes.add(node) }
   }
 
@@ -51,6 +85,11 @@ pub fn number_hops<Node: Key + Copy + Owned>(
   hops: Map<Node, Node>,
   side: Side,
 ) -> List<Size> fails BadGraph<Node> {
+  proved require nodes.size > 0 and every node, _ in hops { nodes.has(node) }
+  claim if succeeds {
+    stands_for(nodes, result, hops) and is_graph(result) and all_arrive(result)
+  }
+
   count = nodes.size - 1
   destination = nodes.key_at(count)
 
@@ -74,10 +113,23 @@ pub fn number_hops<Node: Key + Copy + Owned>(
 }
 
 pub fn name_all<Node: Key + Copy + Owned>(nodes: Set<Node>, numbers: [Size]) -> List<Node> {
+  proved require every number in numbers { number < nodes.size }
+  claim numbers_of(nodes, result) == numbers
+
   numbers.map(number => copy nodes.key_at(number))
 }
 
+pub spec fn is_below(flaw: Flaw<Size>, limit: Int) -> Bool {
+  match flaw {
+    :unknown(n) | :unchanged(n) | :repeated(n) | :omitted(n) => n < limit
+    :loops(state) => (every n in state.landed { n < limit })
+      and every n in state.cycle { n < limit }
+  }
+}
+
 pub fn name_flaw<Node: Key + Copy + Owned>(nodes: Set<Node>, flaw: Flaw<Size>) -> Flaw<Node> {
+  proved require is_below(flaw, nodes.size)
+
   match flaw {
     :unknown(number) => :unknown(nodes.key_at(number))
     :unchanged(number) => :unchanged(nodes.key_at(number))

@@ -21,7 +21,9 @@ pub type Schedule {
     times_changed(@rounds, node) + @open_round.count(member => member == node)
       == if @stages[node] == :waiting { 0 } else { 1 }
   }
-  claim every node in 0..@stages.size { @stages[node] == :waiting or @graphs.differ_at(node) }
+  claim every node in 0..@stages.size {
+    @stages[node] == :waiting or @graphs.old_hops[node] != @graphs.new_hops[node]
+  }
   claim every node in @open_round { node < @stages.size }
   claim every round in @rounds {
     every node in round { node < @stages.size }
