@@ -3,9 +3,13 @@
 
 pub module
 
+must only panic explicitly
+
 import ./core/auditor
 import ./core/flaw
-import ./core/names { list_nodes, name_all, name_flaw, number_hops, numbers_of, stands_for }
+import ./core/names {
+  has_defect, list_nodes, name_all, name_flaw, number_hops, numbers_of, stands_for,
+}
 import ./core/planner { every_round_is_full }
 import ./core/rollout { Graphs, changes_each_once, every_round_is_safe }
 
@@ -35,6 +39,15 @@ pub fn Migration.new(
       and stands_for(result.nodes, result.graphs.old_hops, old_hops)
       and stands_for(result.nodes, result.graphs.new_hops, new_hops)
   }
+
+  claim if fails names.BadGraph { side, defect } {
+    match side {
+      :old_graph => has_defect(destination, old_hops, new_hops.keys(), defect)
+      :new_graph => has_defect(destination, new_hops, old_hops.keys(), defect)
+    }
+  }
+
+  claim terminates
 
   nodes = list_nodes(destination, old_hops, new_hops)
   graphs =

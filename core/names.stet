@@ -45,6 +45,27 @@ pub spec fn numbers_of<Node: Key + Copy + Owned>(nodes: Set<Node>, names: [Node]
   names.map(name => Size(nodes.position(name) else nodes.size))
 }
 
+// Whether a graph really has this defect, given the nodes that it's required to have.
+pub spec fn has_defect<Node: Key + Copy + Owned>(
+  destination: Node,
+  hops: Map<Node, Node>,
+  required: [Node],
+  defect: Defect<Node>,
+) -> Bool {
+  match defect {
+    :no_next_hop(node) => node != destination
+      and not hops.has(node)
+      and (required.has(node) or any _, hop in hops { hop == node })
+    :cycle(cycle) => cycle.size > 0 and every at in 0..cycle.size {
+      cycle[at] != destination
+        and hops.get(cycle[at]) is some(hop)
+        and hop == cycle[if at + 1 < cycle.size { at + 1 } else { 0 }]
+    }
+    :destination_forwards(node) =>
+      node != destination and hops.get(destination) is some(hop) and hop == node
+  }
+}
+
 // Returns every node that either graph gives a hop, and then the destination. A node's position is
 // its number.
 pub fn list_nodes<Node: Key + Copy + Owned>(
@@ -88,6 +109,10 @@ pub fn number_hops<Node: Key + Copy + Owned>(
   proved require nodes.size > 0 and every node, _ in hops { nodes.has(node) }
   claim if succeeds {
     stands_for(nodes, result, hops) and is_graph(result) and all_arrive(result)
+  }
+
+  claim if fails BadGraph { side: blamed, defect } {
+    blamed == side and has_defect(nodes.key_at(nodes.size - 1), hops, nodes.keys(), defect)
   }
 
   count = nodes.size - 1

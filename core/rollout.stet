@@ -19,7 +19,11 @@ pub fn Graphs.new(take old_hops: List<Size>, take new_hops: List<Size>) -> Graph
 // The number of nodes, apart from the destination.
 pub fn Graphs.node_count(self) -> Size { @old_hops.size }
 
-pub fn Graphs.differ_at(self, node: Size) -> Bool { @old_hops[node] != @new_hops[node] }
+pub fn Graphs.differ_at(self, node: Size) -> Bool {
+  require node < @node_count()
+
+  @old_hops[node] != @new_hops[node]
+}
 
 // A node is changing while its round is under way, and may then be using either of its hops.
 pub type Stage = waiting | changing | changed

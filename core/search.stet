@@ -123,6 +123,8 @@ pub fn Search.find_loop(edit self, graphs: Graphs, stages: [Stage], node: Size) 
 
 // The old hop is tried first, which favors loops that need few changes to have landed.
 fn Search.next_step(self, graphs: Graphs, stages: [Stage], node: Size, floor: u32) -> Size? {
+  proved require @suits(graphs) and stages.size == graphs.node_count() and node <= stages.size
+
   if node == graphs.node_count() { return none }
   old_hop = graphs.old_hops[node]
   if stages[node] != :changed and @needs_visit(old_hop, floor) { return old_hop }
@@ -132,5 +134,7 @@ fn Search.next_step(self, graphs: Graphs, stages: [Stage], node: Size, floor: u3
 }
 
 fn Search.needs_visit(self, node: Size, floor: u32) -> Bool {
+  proved require node < @marks.size and node < @levels.size
+
   @marks[node] != @number and @levels[node] >= floor
 }
