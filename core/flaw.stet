@@ -28,7 +28,8 @@ Flaw<Node: Owned + Shown> is Shown {
 Loop<Node: Owned + Shown> is Shown {
   fn text(self) -> Text {
     landed = @landed.map(node => "{node}").join(" and ")
-    "if round {@round_index + 1} lands first at {landed}, traffic circles {describe_cycle(@cycle)}"
+    verb = if @landed.size == 1 { "changes" } else { "change" }
+    "round {@round_index + 1} loops if {landed} {verb} first: {describe_cycle(@cycle)}"
   }
 }
 

@@ -21,6 +21,6 @@ test "each flaw is described in words" {
   expect verdict([["gw"]]) == "gw is in the plan, but has nothing to change"
   expect verdict([["b"], ["b"]]) == "b is in the plan more than once"
   expect verdict([]) == "a has to change, but isn't in the plan"
-  expect verdict([["a", "c"]])
-    == "if round 1 lands first at a and c, traffic circles d -> a -> b -> c -> d"
+  expect verdict([["a", "c"]]) == "round 1 loops if a and c change first: d -> a -> b -> c -> d"
+  expect verdict([["a"], ["b", "c"]]) == "round 2 loops if c changes first: d -> a -> b -> c -> d"
 }
