@@ -12,3 +12,11 @@
 4. If both of my graphs are sound, I get a plan.
 5. An audit passes my plan exactly when it keeps rules 1 and 2.
 6. When an audit shows me a loop, my plan can really get into that state, and traffic really circles there.
+
+## Other rules
+- Changes are considered, and listed within a round, in the old map's order. So of two that can't share a round, the earlier goes first, and the same maps always give the same plan.
+- Graphs that agree get a plan with no rounds.
+- An audit reports one flaw: an unknown name if there is one, or else the first entry of the plan that's wrong, or else a node that's left out.
+- An audit accepts empty rounds.
+- If both graphs have a defect, the old graph's is reported.
+- Messages count rounds from 1, and `round_index` counts from 0.

@@ -50,6 +50,15 @@ test "a node that's in only one graph is refused" {
   }
 }
 
+test "the old graph's defect is reported before the new one's" {
+  expect migration("a>a", "a>z") fails BadGraph { side: :old_graph, defect: :cycle(["a"]) }
+}
+
+test "one relay can replace another, if both are listed in both graphs" {
+  relays = "retired>gw added>gw"
+  expect migration("a>retired {relays}", "a>added {relays}").plan() == [["a"]]
+}
+
 data Port { rack: Int, slot: Int }
 
 test "a node can be a record" {
