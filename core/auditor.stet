@@ -1,8 +1,8 @@
 // Checks a plan that someone else wrote.
 import ./flaw { Flaw, Loop }
 import ./rollout {
-  Graphs, Stage, can_occur, changes_each_once, every_round_is_safe, is_safe, may_step,
-  stages_during, times_changed,
+  Graphs, Stage, can_occur, changes_each_once, every_round_is_safe, is_safe, stages_during,
+  times_changed,
 }
 import ./routes { is_cycle }
 import ./schedule { Schedule }
@@ -84,7 +84,6 @@ fn replay_round(edit schedule: Schedule, rounds: [List<Size>], round_index: Size
 
   round = rounds[round_index]
   for at, node in round {
-    invariant schedule.graphs == old schedule.graphs and schedule.rounds == old schedule.rounds
     invariant schedule.open_round == round[..at]
 
     proof entry_is_counted(rounds, round_index, at)
@@ -113,8 +112,6 @@ fn changes_on_cycle(graphs: Graphs, stages: [Stage], cycle: [Size]) -> List<Size
 
   var landed = List<Size>()
   for at, node in cycle {
-    invariant lists_needed(graphs, stages, cycle, at, landed)
-
     next = if at + 1 < cycle.size { cycle[at + 1] } else { cycle[0] }
     if stages[node] != :changed and next != graphs.old_hops[node] { landed.push(node) }
   }

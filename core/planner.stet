@@ -84,12 +84,10 @@ fn fill_round(edit schedule: Schedule, pending: [Size]) -> List<Size> {
 
   var postponed = List<Size>()
   for at, node in pending {
-    invariant schedule.graphs == graphs and schedule.rounds == old schedule.rounds
     invariant postponed.size + schedule.open_round.size == at + old schedule.open_round.size
     invariant lists_pending(graphs, schedule.stages, postponed + pending[at..])
     invariant none_fits(graphs, schedule.stages, postponed)
 
-    proof none_fits_in_larger_round(graphs, schedule.stages, postponed, node)
     if schedule.try_add(node) is not none { postponed.push(node) }
   }
 

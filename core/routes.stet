@@ -43,15 +43,14 @@ pub fn find_cycle(hops: [Size]) -> List<Size>? {
 
   var is_seen = List.filled(hops.size, false), path = List<Size>()
   for start in 0..hops.size {
-    invariant is_seen.size == hops.size
-    invariant every n in 0..hops.size {
+    // Every walk so far has ended at the destination.
+    invariant is_seen.size == hops.size and every n in 0..hops.size {
       if is_seen[n] or n < start { arrives(hops, n) }
     }
 
     path.clear()
     var node: Size = start
     while node < hops.size and not is_seen[node] {
-      invariant is_seen.size == hops.size and node <= hops.size
       invariant is_walk(hops, path, node)
       invariant start == if path.size == 0 { node } else { path[0] }
       invariant every n in 0..hops.size {

@@ -70,7 +70,6 @@ pub fn Schedule.end_round(edit self) {
 
   spec during = @stages
   for at, node in @open_round {
-    invariant @stages.size == during.size
     invariant every n in 0..during.size {
       @stages[n] == if @open_round[..at].has(n) { :changed } else { during[n] }
     }

@@ -87,8 +87,6 @@ pub fn Search.find_loop(edit self, graphs: Graphs, stages: [Stage], node: Size) 
   @marks[start] = @number
   var path: List<Size> = [start]
   while path.last() is some(last) {
-    invariant @suits(graphs) and @marks[start] == @number
-    invariant every n in 0..@marks.size { @marks[n] <= @number }
     invariant is_path(graphs, stages, path) and (path.size == 0 or path[0] == start)
     invariant every i in 0..path.size { path[i] < @marks.size and @marks[path[i]] == @number }
     invariant every n in 0..stages.size {

@@ -53,7 +53,6 @@ proof fn landing_closes_cycle(
   prove every at in 0..cycle.size {
     cycle[at] < hops.size and hops[cycle[at]] == following(cycle, at)
   } by {
-    prove may_step(graphs, stages.with_item_at(added, :changing), cycle[at], following(cycle, at))
     prove landed.has(cycle[at]) == is_needed(graphs, stages, cycle, at)
   }
 }
@@ -68,6 +67,5 @@ proof fn flaw_breaks_a_rule(graphs: Graphs, rounds: [List<Size>], flaw: Flaw<Siz
     hops = hops_after(graphs, earlier, state.landed)
     routes.cycle_never_arrives(hops, state.cycle)
     prove can_occur(graphs, stages, hops)
-    prove not is_safe(graphs, stages)
   }
 }

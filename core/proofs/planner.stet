@@ -21,20 +21,6 @@ spec fn none_fits(graphs: Graphs, stages: [Stage], nodes: [Size]) -> Bool {
   }
 }
 
-proof fn none_fits_in_larger_round(graphs: Graphs, stages: [Stage], nodes: [Size], added: Size) {
-  require none_fits(graphs, stages, nodes), added < stages.size, stages[added] == :waiting
-  claim none_fits(graphs, stages.with_item_at(added, :changing), nodes)
-
-  larger = stages.with_item_at(added, :changing)
-  prove every node in nodes { not is_safe(graphs, larger.with_item_at(node, :changing)) } by {
-    prove every hops: List<Size> {
-      if can_occur(graphs, stages.with_item_at(node, :changing), hops) {
-        can_occur(graphs, larger.with_item_at(node, :changing), hops)
-      }
-    }
-  }
-}
-
 // An empty round always has room for a change. Follow the new graph from any pending node: the last
 // pending node on that route forwards only to nodes that are already in their final state.
 proof fn some_change_fits(graphs: Graphs, stages: [Stage], node: Size) {
@@ -42,7 +28,6 @@ proof fn some_change_fits(graphs: Graphs, stages: [Stage], node: Size) {
   require every n in 0..stages.size { stages[n] != :changing }
   claim not is_full(graphs, stages)
 
-  prove arrives(graphs.new_hops, node)
   prove every steps: Steps {
     if is_full(graphs, stages) and arrives_within(graphs.new_hops, node, steps.count) { false }
   } by {
@@ -80,7 +65,6 @@ proof fn route_is_settled(graphs: Graphs, stages: [Stage], node: Size, steps: In
     next = graphs.new_hops[node]
     rest = new_route(graphs, next, steps - 1)
     route_is_settled(graphs, stages, next, steps - 1)
-    prove every n in 0..route.size { route[n] == (n == node or rest[n]) }
     if is_pending(graphs, stages, node) { search.joins_safely(graphs, stages, node, rest) }
   }
 }

@@ -7,12 +7,6 @@ spec fn is_walk(hops: [Size], path: [Size], end: Int) -> Bool {
     and (path.size == 0 or hops[path[path.size - 1]] == end)
 }
 
-pub proof fn destination_arrives(hops: [Size]) {
-  claim arrives(hops, hops.size)
-
-  arrives_in_time(hops, hops.size, Steps { count: 0 })
-}
-
 proof fn arrives_in_time(hops: [Size], node: Int, steps: Steps) {
   require arrives_within(hops, node, steps.count)
   claim arrives(hops, node)
@@ -35,7 +29,6 @@ proof fn walk_arrives(hops: [Size], path: [Size], end: Int) {
   claim every node in path { arrives(hops, node) }
   decreases path.size
 
-  destination_arrives(hops)
   if path.last() is some(last) {
     arrives_by_next_hop(hops, last)
     walk_arrives(hops, path[..path.size - 1], last)
@@ -59,6 +52,4 @@ pub proof fn cycle_never_arrives(hops: [Size], cycle: [Size]) {
   prove every steps: Steps { not arrives_within(hops, cycle[0], steps.count) } by {
     stays_on_cycle(hops, cycle, 0, steps.count)
   }
-
-  prove not arrives(hops, cycle[0])
 }

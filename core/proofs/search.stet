@@ -6,9 +6,6 @@ pub proof fn loop_is_unsafe(graphs: Graphs, stages: [Stage], cycle: [Size]) {
   claim not is_safe(graphs, stages)
 
   hops = range_list(0, stages.size).map(node => hop_along(graphs, stages, cycle, node))
-  prove every i in 0..cycle.size { may_step(graphs, stages, cycle[i], following(cycle, i)) }
-  prove every i in 0..cycle.size { hops[cycle[i]] == following(cycle, i) }
-  prove can_occur(graphs, stages, hops)
   routes.cycle_never_arrives(hops, cycle)
 }
 
@@ -46,14 +43,9 @@ pub proof fn joins_safely(graphs: Graphs, stages: [Stage], node: Size, region: [
   prove every hops: List<Size> {
     if can_occur(graphs, stages.with_item_at(node, :changing), hops) { all_arrive(hops) }
   } by {
+    // Without this change the state could already occur, so all of its nodes arrive.
     unlanded = hops.with_item_at(node, graphs.old_hops[node])
-    prove can_occur(graphs, stages, unlanded)
-    prove all_arrive(unlanded)
-    if hops[node] == graphs.old_hops[node] {
-      prove can_occur(graphs, stages, hops)
-    } else {
-      redirect_arrives(unlanded, hops, node, region)
-    }
+    if hops[node] != graphs.old_hops[node] { redirect_arrives(unlanded, hops, node, region) }
   }
 }
 
@@ -74,8 +66,6 @@ proof fn redirect_arrives(a: [Size], b: [Size], moved: Int, region: [Bool]) {
   require b[moved] <= b.size, region[b[moved]], not region[moved]
   claim all_arrive(b)
 
-  routes.destination_arrives(a)
-  prove arrives(a, b[moved])
   prove every steps: Steps {
     if arrives_within(a, b[moved], steps.count) { arrives(b, b[moved]) }
   } by {
@@ -84,7 +74,6 @@ proof fn redirect_arrives(a: [Size], b: [Size], moved: Int, region: [Bool]) {
 
   routes.arrives_by_next_hop(b, moved)
   prove every node in 0..b.size { arrives(b, node) } by {
-    prove arrives(a, node)
     prove every steps: Steps {
       if arrives_within(a, node, steps.count) { arrives(b, node) }
     } by {
@@ -100,7 +89,6 @@ proof fn arrives_inside(a: [Size], b: [Size], moved: Int, region: [Bool], node: 
   claim arrives(b, node)
   decreases max(steps, 0)
 
-  routes.destination_arrives(b)
   if node < a.size {
     arrives_inside(a, b, moved, region, a[node], steps - 1)
     routes.arrives_by_next_hop(b, node)
@@ -113,7 +101,6 @@ proof fn arrives_through(a: [Size], b: [Size], moved: Int, node: Int, steps: Int
   claim arrives(b, node)
   decreases max(steps, 0)
 
-  routes.destination_arrives(b)
   if node != a.size and node != moved {
     arrives_through(a, b, moved, a[node], steps - 1)
     routes.arrives_by_next_hop(b, node)
