@@ -21,8 +21,9 @@ fn reaches_destination(hops: Hops, start: Int) -> Bool {
 
 fn is_sound(hops: Hops) -> Bool { hops.all((node, _) => reaches_destination(hops, node)) }
 
+// These are in the old map's order.
 fn Model.differing(self) -> List<Int> {
-  @old_hops.keys().filter(node => @old_hops[node] != @new_hops[node]).sorted()
+  @old_hops.keys().filter(node => @old_hops[node] != @new_hops[node])
 }
 
 fn Model.state_after(self, landed: [Int]) -> Hops {
@@ -39,7 +40,7 @@ fn Model.survives_any_subset(self, landed: [Int], round: [Int]) -> Bool {
 fn flatten(rounds: [List<Int>]) -> List<Int> { rounds.flat_map(round => round) }
 
 fn Model.accepts(self, rounds: Rounds) -> Bool {
-  if flatten(rounds).sorted() != @differing() { return false }
+  if flatten(rounds).sorted() != @differing().sorted() { return false }
   for index, round in rounds {
     if not @survives_any_subset(flatten(rounds[..index]), round) { return false }
   }
@@ -47,9 +48,25 @@ fn Model.accepts(self, rounds: Rounds) -> Bool {
   true
 }
 
+// Each round takes the changes that fit, in the old map's order.
+fn Model.plan(self) -> Rounds {
+  var rounds = Rounds()
+  loop {
+    landed = flatten(rounds)
+    var round = List<Int>()
+    for node in @differing() {
+      if not landed.has(node) and @survives_any_subset(landed, round + [node]) { round.push(node) }
+    }
+
+    if round.is_empty() { return rounds }
+    rounds.push(round)
+  }
+}
+
 fn Model.check_plan(self) {
   migration = Migration(destination, @old_hops, @new_hops)
   rounds = migration.plan()
+  expect rounds == @plan()
   expect @accepts(rounds) and migration.audit(rounds) is none
   for index, round in rounds {
     expect not round.is_empty()
