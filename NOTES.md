@@ -16,7 +16,8 @@
 ## Other rules
 - Changes are considered, and listed within a round, in the old map's order. So of two that can't share a round, the earlier goes first, and the same maps always give the same plan.
 - Graphs that agree get a plan with no rounds.
-- An audit reports one flaw: an unknown name if there is one, or else the first entry of the plan that's wrong, or else a node that's left out.
+- An audit reports one flaw: the first unknown name if there is one, or else the first entry of the plan that's wrong, or else the first node in the old map that's left out.
+- A loop's `cycle` goes round once, and ends with the entry that's wrong. Its `landed` is in the cycle's order, and no smaller part of it makes any loop.
 - An audit accepts empty rounds.
 - If both graphs have a defect, the old graph's is reported.
 - Messages count rounds from 1, and `round_index` counts from 0.

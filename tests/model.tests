@@ -1,7 +1,7 @@
 // Holds the package to the spec's own words, by trying every subset of every round. The model uses
 // none of the package's code.
 import random
-import reroute { Flaw, Migration }
+import reroute { Flaw, Loop, Migration }
 
 const destination = 0
 
@@ -79,7 +79,10 @@ fn Model.check_plan(self) {
 fn Model.check_audit(self, rounds: Rounds) {
   verdict = Migration(destination, @old_hops, @new_hops).audit(rounds)
   expect (verdict is none) == @accepts(rounds)
-  if verdict is some(flaw) { @check_flaw(rounds, flaw) }
+  if verdict is some(flaw) {
+    @check_flaw(rounds, flaw)
+    @check_is_first(rounds, flaw)
+  }
 }
 
 fn Model.check_flaw(self, rounds: Rounds, flaw: Flaw<Int>) {
@@ -89,15 +92,65 @@ fn Model.check_flaw(self, rounds: Rounds, flaw: Flaw<Int>) {
     :unchanged(node) => expect listed.has(node) and not @differing().has(node)
     :repeated(node) => expect listed.count(other => other == node) > 1
     :omitted(node) => expect @differing().has(node) and not listed.has(node)
-    :loops(state) => {
-      expect state.landed.all(node => rounds[state.round_index].has(node) and state.cycle.has(node))
-      hops = @state_after(flatten(rounds[..state.round_index]) + state.landed)
-      expect not is_sound(hops) and not state.cycle.is_empty()
-      for at, node in state.cycle {
-        expect hops[node] == state.cycle[(at + 1) % state.cycle.size]
-      }
+    :loops(state) => @check_loop(rounds, state)
+  }
+}
+
+fn Model.check_loop(self, rounds: Rounds, state: Loop<Int>) {
+  earlier = flatten(rounds[..state.round_index])
+  expect state.landed.all(node => rounds[state.round_index].has(node) and state.cycle.has(node))
+  hops = @state_after(earlier + state.landed)
+  expect not is_sound(hops) and not state.cycle.is_empty()
+  for at, node in state.cycle {
+    expect hops[node] == state.cycle[(at + 1) % state.cycle.size]
+  }
+
+  // The cycle goes round once, and the changes are listed once each, in its order.
+  expect Set.of(state.cycle).size == state.cycle.size
+  expect state.landed == state.cycle.filter(node => state.landed.has(node))
+
+  // Without any one of the changes, the others can't make this loop or any other.
+  expect not state.landed.is_empty()
+  for spared in state.landed {
+    expect @survives_any_subset(earlier, state.landed.filter(node => node != spared))
+  }
+}
+
+// The first unknown name is reported, or else the first wrong entry, or else the first omission.
+fn Model.check_is_first(self, rounds: Rounds, flaw: Flaw<Int>) {
+  listed = flatten(rounds)
+  if listed.first_where(node => node != destination and not @old_hops.has(node)) is some(node) {
+    expect flaw == :unknown(node)
+  } else if @first_wrong_entry(rounds) is some((index, at)) {
+    node = rounds[index][at]
+    if not @differing().has(node) {
+      expect flaw == :unchanged(node)
+    } else if flatten(rounds[..index]).has(node) or rounds[index][..at].has(node) {
+      expect flaw == :repeated(node)
+    } else {
+      expect flaw is :loops(state)
+        and state.round_index == index
+        and state.landed.last() == node
+        and state.cycle.last() == node
+        and state.landed.all(member => rounds[index][..at + 1].has(member))
+    }
+  } else {
+    expect flaw is :omitted(node)
+      and @differing().first_where(other => not listed.has(other)) == node
+  }
+}
+
+// Returns the entry's round, and its position there.
+fn Model.first_wrong_entry(self, rounds: Rounds) -> (Int, Int)? {
+  var pending = Set.of(@differing())
+  for index, round in rounds {
+    for at, node in round {
+      if not pending.swap_remove(node) { return (index, at) }
+      if not @survives_any_subset(flatten(rounds[..index]), round[..at + 1]) { return (index, at) }
     }
   }
+
+  none
 }
 
 // Every way to give the nodes from 1 to `size` a value below `base`.
@@ -125,6 +178,26 @@ fn random_graph(edit rng: random.Rng, size: Int) -> Hops {
 fn random_model(edit rng: random.Rng) -> Model {
   size = 5 + rng.below(5)
   Model { old_hops: random_graph(edit rng, size), new_hops: random_graph(edit rng, size) }
+}
+
+// A sound plan with a few slips in it, so that flaws compete, and some come late.
+fn spoiled_plan(edit rng: random.Rng, model: Model) -> Rounds {
+  var rounds = model.plan()
+  rounds.push([])
+  for _ in 0..rng.below(5) {
+    at = rng.below(rounds.size)
+    match rng.below(4) {
+      0 => rounds[at].push(rng.below(model.old_hops.size + 3))
+      1 => _ = rounds[at].pop()
+      else => if at > 0 {
+        hurried = rounds.remove(at)
+        rounds[at - 1].append(hurried)
+      }
+    }
+  }
+
+  for edit round in rounds { rng.shuffle(edit round) }
+  rounds
 }
 
 test "the plan is right for every pair of graphs of up to four nodes" {
@@ -160,6 +233,22 @@ test "the audit is right for random plans, with or without a stray entry" (
   rng.shuffle(edit nodes)
   for node in nodes { rounds[rng.below(rounds.size)].push(node) }
   model.check_audit(rounds)
+}
+
+// The names are the destination, the two nodes and two strangers.
+test "the audit is right for any three names in two rounds" {
+  for model in all_models(2) {
+    for entries in all_maps(3, 5) {
+      names = entries.values()
+      for cut in 0..=3 { model.check_audit([names[..cut], names[cut..]]) }
+    }
+  }
+}
+
+test "the audit is right for plans with several slips" (seed: u64) {
+  var rng = random.new(seed)
+  model = random_model(edit rng)
+  for _ in 0..20 { model.check_audit(spoiled_plan(edit rng, model)) }
 }
 
 // Of the destination and two nodes, each points at one of those, at a stranger, or has no entry.
