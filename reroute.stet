@@ -8,7 +8,8 @@ must only panic explicitly
 import ./core/auditor
 import ./core/flaw
 import ./core/names {
-  has_defect, list_nodes, name_all, name_flaw, number_hops, numbers_of, stands_for,
+  has_defect, has_no_defect, list_nodes, name_all, name_flaw, number_hops, numbers_of, stands_for,
+  stays_at,
 }
 import ./core/planner { every_round_is_full }
 import ./core/rollout { Graphs, changes_each_once, every_round_is_safe }
@@ -40,10 +41,20 @@ pub fn Migration.new(
       and stands_for(result.nodes, result.graphs.new_hops, new_hops)
   }
 
+  claim if succeeds {
+    stays_at(destination, old_hops) and stays_at(destination, new_hops)
+  }
+
+  claim if succeeds {
+    has_no_defect(destination, old_hops, new_hops.keys())
+      and has_no_defect(destination, new_hops, old_hops.keys())
+  }
+
   claim if fails names.BadGraph { side, defect } {
     match side {
       :old_graph => has_defect(destination, old_hops, new_hops.keys(), defect)
       :new_graph => has_defect(destination, new_hops, old_hops.keys(), defect)
+        and has_no_defect(destination, old_hops, new_hops.keys())
     }
   }
 

@@ -2,6 +2,8 @@
 import ./flaw { Flaw, Loop, describe_cycle }
 import ./routes { all_arrive, find_cycle, is_graph }
 
+part proofs/names
+
 pub table Side | word: Str {
   old_graph    | "old"
   new_graph    | "new"
@@ -40,9 +42,26 @@ pub spec fn stands_for<Node: Key + Copy + Owned>(
     }
 }
 
+// Whether traffic that has arrived goes no further. A graph in numbers takes that for granted.
+pub spec fn stays_at<Node: Key + Copy + Owned>(destination: Node, hops: Map<Node, Node>) -> Bool {
+  if hops.get(destination) is some(hop) { hop == destination } else { true }
+}
+
 // A name that's unknown gets a number that no node has.
 pub spec fn numbers_of<Node: Key + Copy + Owned>(nodes: Set<Node>, names: [Node]) -> [Size] {
   names.map(name => Size(nodes.position(name) else nodes.size))
+}
+
+spec fn is_named_cycle<Node: Key + Copy + Owned>(
+  destination: Node,
+  hops: Map<Node, Node>,
+  cycle: [Node],
+) -> Bool {
+  cycle.size > 0 and every at in 0..cycle.size {
+    cycle[at] != destination
+      and hops.get(cycle[at]) is some(hop)
+      and hop == cycle[if at + 1 < cycle.size { at + 1 } else { 0 }]
+  }
 }
 
 // Whether a graph really has this defect, given the nodes that it's required to have.
@@ -56,14 +75,18 @@ pub spec fn has_defect<Node: Key + Copy + Owned>(
     :no_next_hop(node) => node != destination
       and not hops.has(node)
       and (required.has(node) or any _, hop in hops { hop == node })
-    :cycle(cycle) => cycle.size > 0 and every at in 0..cycle.size {
-      cycle[at] != destination
-        and hops.get(cycle[at]) is some(hop)
-        and hop == cycle[if at + 1 < cycle.size { at + 1 } else { 0 }]
-    }
+    :cycle(cycle) => is_named_cycle(destination, hops, cycle)
     :destination_forwards(node) =>
       node != destination and hops.get(destination) is some(hop) and hop == node
   }
+}
+
+pub spec fn has_no_defect<Node: Key + Copy + Owned>(
+  destination: Node,
+  hops: Map<Node, Node>,
+  required: [Node],
+) -> Bool {
+  every defect: Defect<Node> { not has_defect(destination, hops, required, defect) }
 }
 
 // Returns every node that either graph gives a hop, and then the destination. A node's position is
@@ -111,6 +134,11 @@ pub fn number_hops<Node: Key + Copy + Owned>(
     stands_for(nodes, result, hops) and is_graph(result) and all_arrive(result)
   }
 
+  claim if succeeds { stays_at(nodes.key_at(nodes.size - 1), hops) }
+  claim if succeeds {
+    has_no_defect(nodes.key_at(nodes.size - 1), hops, nodes.keys())
+  }
+
   claim if fails BadGraph { side: blamed, defect } {
     blamed == side and has_defect(nodes.key_at(nodes.size - 1), hops, nodes.keys(), defect)
   }
@@ -132,6 +160,10 @@ pub fn number_hops<Node: Key + Copy + Owned>(
 
   if find_cycle(numbers) is some(cycle) {
     fail BadGraph<Node> { side, defect: :cycle(name_all(nodes, cycle)) }
+  }
+
+  prove every defect: Defect<Node> { not has_defect(destination, hops, nodes.keys(), defect) } by {
+    if defect is :cycle(cycle) { named_cycle_never_arrives(nodes, numbers, hops, cycle) }
   }
 
   numbers

@@ -1,0 +1,15 @@
+part of names
+
+proof fn named_cycle_never_arrives<Node: Key + Copy + Owned>(
+  nodes: Set<Node>,
+  numbers: [Size],
+  hops: Map<Node, Node>,
+  cycle: [Node],
+) {
+  require stands_for(nodes, numbers, hops)
+  claim if is_named_cycle(nodes.key_at(numbers.size), hops, cycle) { not all_arrive(numbers) }
+
+  if is_named_cycle(nodes.key_at(numbers.size), hops, cycle) {
+    routes.cycle_never_arrives(numbers, numbers_of(nodes, cycle))
+  }
+}
