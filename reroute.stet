@@ -8,8 +8,8 @@ must only panic explicitly
 import ./core/auditor
 import ./core/flaw
 import ./core/names {
-  has_defect, has_no_defect, list_nodes, name_all, name_flaw, number_hops, numbers_of, stands_for,
-  stays_at,
+  has_defect, has_no_defect, is_first_unknown, knows_all, list_nodes, name_all, name_flaw,
+  number_flaw, number_hops, numbers_of, stands_for, stays_at,
 }
 import ./core/planner { every_round_is_full }
 import ./core/rollout { Graphs, changes_each_once, every_round_is_safe }
@@ -84,14 +84,11 @@ pub fn Migration.audit(self, rounds: [List<Node>]) -> Flaw<Node>? {
   claim (result is none)
     == (changes_each_once(@graphs, @numbered(rounds))
       and every_round_is_safe(@graphs, @numbered(rounds)))
-  claim if result is some(:loops(state)) {
-    auditor.shows_loop(
-      @graphs,
-      @numbered(rounds),
-      state.round_index,
-      numbers_of(@nodes, state.landed),
-      numbers_of(@nodes, state.cycle),
-    )
+  claim (result is some(:unknown(_))) == not knows_all(@nodes, rounds)
+  claim match result {
+    none => true
+    some(:unknown(node)) => is_first_unknown(@nodes, rounds, node)
+    some(found) => auditor.has_flaw(@graphs, @numbered(rounds), number_flaw(@nodes, found))
   }
 
   claim terminates
@@ -99,6 +96,7 @@ pub fn Migration.audit(self, rounds: [List<Node>]) -> Flaw<Node>? {
   var numbered = List<List<Size>>()
   for round_index, round in rounds {
     invariant numbered == @numbered(rounds[..round_index])
+    invariant knows_all(@nodes, rounds[..round_index])
     invariant every numbers in numbered {
       every n in numbers { n < @nodes.size }
     }
@@ -107,6 +105,7 @@ pub fn Migration.audit(self, rounds: [List<Node>]) -> Flaw<Node>? {
     for at, node in round {
       invariant numbers == numbers_of(@nodes, round[..at])
       invariant every n in numbers { n < @nodes.size }
+      invariant every name in round[..at] { @nodes.has(name) }
 
       prove @nodes.has(node) or @numbered(rounds)[round_index][at] == @nodes.size
       numbers.push(@nodes.position(node) else return :unknown(node))

@@ -48,8 +48,31 @@ pub spec fn stays_at<Node: Key + Copy + Owned>(destination: Node, hops: Map<Node
 }
 
 // A name that's unknown gets a number that no node has.
+spec fn number_of<Node: Key + Copy + Owned>(nodes: Set<Node>, name: Node) -> Size {
+  Size(nodes.position(name) else nodes.size)
+}
+
 pub spec fn numbers_of<Node: Key + Copy + Owned>(nodes: Set<Node>, names: [Node]) -> [Size] {
-  names.map(name => Size(nodes.position(name) else nodes.size))
+  names.map(name => number_of(nodes, name))
+}
+
+pub spec fn knows_all<Node: Key + Copy + Owned>(nodes: Set<Node>, rounds: [List<Node>]) -> Bool {
+  every round in rounds {
+    every name in round { nodes.has(name) }
+  }
+}
+
+// Whether this is the first name in the plan that isn't a node.
+pub spec fn is_first_unknown<Node: Key + Copy + Owned>(
+  nodes: Set<Node>,
+  rounds: [List<Node>],
+  name: Node,
+) -> Bool {
+  not nodes.has(name) and any r in 0..rounds.size {
+    knows_all(nodes, rounds[..r]) and any at in 0..rounds[r].size {
+      rounds[r][at] == name and every earlier in rounds[r][..at] { nodes.has(earlier) }
+    }
+  }
 }
 
 spec fn is_named_cycle<Node: Key + Copy + Owned>(
@@ -184,8 +207,26 @@ pub spec fn is_below(flaw: Flaw<Size>, limit: Int) -> Bool {
   }
 }
 
+pub spec fn number_flaw<Node: Key + Copy + Owned>(
+  nodes: Set<Node>,
+  flaw: Flaw<Node>,
+) -> Flaw<Size> {
+  match flaw {
+    :unknown(name) => :unknown(number_of(nodes, name))
+    :unchanged(name) => :unchanged(number_of(nodes, name))
+    :repeated(name) => :repeated(number_of(nodes, name))
+    :omitted(name) => :omitted(number_of(nodes, name))
+    :loops(Loop { round_index, landed, cycle }) => :loops(Loop {
+      round_index,
+      landed: numbers_of(nodes, landed),
+      cycle: numbers_of(nodes, cycle),
+    })
+  }
+}
+
 pub fn name_flaw<Node: Key + Copy + Owned>(nodes: Set<Node>, flaw: Flaw<Size>) -> Flaw<Node> {
   proved require is_below(flaw, nodes.size)
+  claim number_flaw(nodes, result) == flaw
 
   match flaw {
     :unknown(number) => :unknown(nodes.key_at(number))
