@@ -4,7 +4,7 @@ import ./rollout {
   Graphs, Stage, can_occur, changes_each_once, every_round_is_safe, is_safe, stages_during,
   times_changed,
 }
-import ./routes { is_cycle }
+import ./routes { has_no_repeats, is_cycle }
 import ./schedule { Schedule }
 import ./search { following, is_loop }
 
@@ -31,6 +31,22 @@ pub spec fn shows_loop(
     and is_cycle(hops_after(graphs, rounds[..round_index], landed), cycle)
 }
 
+// Whether the cycle goes round once, and needs every one of the changes, which are listed once
+// each.
+pub spec fn is_minimal(
+  graphs: Graphs,
+  earlier: [List<Size>],
+  landed: [Size],
+  cycle: [Size],
+) -> Bool {
+  has_no_repeats(cycle)
+    and landed.size > 0
+    and has_no_repeats(landed)
+    and every at in 0..landed.size {
+      not is_cycle(hops_after(graphs, earlier, landed.without(at)), cycle)
+    }
+}
+
 // Whether a plan really has this flaw.
 pub spec fn has_flaw(graphs: Graphs, rounds: [List<Size>], flaw: Flaw<Size>) -> Bool {
   match flaw {
@@ -42,6 +58,7 @@ pub spec fn has_flaw(graphs: Graphs, rounds: [List<Size>], flaw: Flaw<Size>) -> 
       and times_changed(rounds, node) == 0
       and graphs.old_hops[node] != graphs.new_hops[node]
     :loops(state) => shows_loop(graphs, rounds, state.round_index, state.landed, state.cycle)
+      and is_minimal(graphs, rounds[..state.round_index], state.landed, state.cycle)
   }
 }
 
@@ -98,6 +115,7 @@ fn replay_round(edit schedule: Schedule, rounds: [List<Size>], round_index: Size
       proof landing_closes_cycle(
         schedule.graphs, schedule.rounds, schedule.open_round, node, cycle, landed,
       )
+      proof landing_is_minimal(schedule.graphs, schedule.rounds, schedule.open_round, cycle, landed)
       return :loops(Loop { round_index, landed, cycle })
     }
   }
@@ -109,9 +127,13 @@ fn replay_round(edit schedule: Schedule, rounds: [List<Size>], round_index: Size
 fn changes_on_cycle(graphs: Graphs, stages: [Stage], cycle: [Size]) -> List<Size> {
   proved require stages.size == graphs.node_count() and every node in cycle { node < stages.size }
   claim lists_needed(graphs, stages, cycle, cycle.size, result)
+  claim if has_no_repeats(cycle) { has_no_repeats(result) }
 
   var landed = List<Size>()
   for at, node in cycle {
+    invariant lists_needed(graphs, stages, cycle, at, landed)
+    invariant if has_no_repeats(cycle) { has_no_repeats(landed) }
+
     next = if at + 1 < cycle.size { cycle[at + 1] } else { cycle[0] }
     if stages[node] != :changed and next != graphs.old_hops[node] { landed.push(node) }
   }

@@ -34,6 +34,12 @@ pub spec fn is_cycle(hops: [Size], cycle: [Size]) -> Bool {
     and hops[cycle[cycle.size - 1]] == cycle[0]
 }
 
+pub spec fn has_no_repeats(nodes: [Size]) -> Bool {
+  every j in 0..nodes.size {
+    every i in 0..j { nodes[i] != nodes[j] }
+  }
+}
+
 // Returns a cycle, or none if every node reaches the destination. It follows each hop once.
 pub fn find_cycle(hops: [Size]) -> List<Size>? {
   proved require is_graph(hops)

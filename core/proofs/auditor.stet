@@ -57,6 +57,35 @@ proof fn landing_closes_cycle(
   }
 }
 
+proof fn landing_is_minimal(
+  graphs: Graphs,
+  earlier: [List<Size>],
+  round: [Size],
+  cycle: [Size],
+  landed: [Size],
+) {
+  spec stages = stages_during(graphs, earlier, round)
+
+  require is_safe(graphs, stages), is_cycle(hops_after(graphs, earlier, landed), cycle)
+  require has_no_repeats(cycle), has_no_repeats(landed)
+  require lists_needed(graphs, stages, cycle, cycle.size, landed)
+
+  claim is_minimal(graphs, earlier, landed, cycle)
+
+  // The state in which nothing has landed is safe, so it can't have the cycle.
+  if landed.size == 0 {
+    routes.cycle_never_arrives(hops_after(graphs, earlier, landed), cycle)
+    prove can_occur(graphs, stages, hops_after(graphs, earlier, landed))
+  }
+
+  prove every at in 0..landed.size {
+    not is_cycle(hops_after(graphs, earlier, landed.without(at)), cycle)
+  } by {
+    prove not landed.without(at).has(landed[at])
+    prove hops_after(graphs, earlier, landed.without(at))[landed[at]] == graphs.old_hops[landed[at]]
+  }
+}
+
 proof fn flaw_breaks_a_rule(graphs: Graphs, rounds: [List<Size>], flaw: Flaw<Size>) {
   require has_flaw(graphs, rounds, flaw)
   claim not (changes_each_once(graphs, rounds) and every_round_is_safe(graphs, rounds))
