@@ -13,6 +13,7 @@ import ./core/names {
 }
 import ./core/planner { every_round_is_full }
 import ./core/rollout { Graphs, changes_each_once, every_round_is_safe }
+import ./core/routes { has_no_repeats }
 
 pub type BadGraph<Node: Owned> = names.BadGraph<Node>
 pub type Defect<Node: Owned> = names.Defect<Node>
@@ -58,6 +59,7 @@ pub fn Migration.new(
     }
   }
 
+  claim if fails names.BadGraph { defect: :cycle(cycle), .. } { has_no_repeats(cycle) }
   claim terminates
 
   nodes = list_nodes(destination, old_hops, new_hops)

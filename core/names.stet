@@ -1,6 +1,6 @@
 // Checks the caller's graphs, and numbers their nodes as the other modules expect.
 import ./flaw { Flaw, Loop, describe_cycle }
-import ./routes { all_arrive, find_cycle, is_graph }
+import ./routes { all_arrive, find_cycle, has_no_repeats, is_graph }
 
 part proofs/names
 
@@ -165,6 +165,8 @@ pub fn number_hops<Node: Key + Copy + Owned>(
   claim if fails BadGraph { side: blamed, defect } {
     blamed == side and has_defect(nodes.key_at(nodes.size - 1), hops, nodes.keys(), defect)
   }
+
+  claim if fails BadGraph { defect: :cycle(cycle), .. } { has_no_repeats(cycle) }
 
   count = nodes.size - 1
   destination = nodes.key_at(count)

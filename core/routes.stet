@@ -34,7 +34,7 @@ pub spec fn is_cycle(hops: [Size], cycle: [Size]) -> Bool {
     and hops[cycle[cycle.size - 1]] == cycle[0]
 }
 
-pub spec fn has_no_repeats(nodes: [Size]) -> Bool {
+pub spec fn has_no_repeats<Node: Exact + Equal>(nodes: [Node]) -> Bool {
   every j in 0..nodes.size {
     every i in 0..j { nodes[i] != nodes[j] }
   }
@@ -44,7 +44,7 @@ pub spec fn has_no_repeats(nodes: [Size]) -> Bool {
 pub fn find_cycle(hops: [Size]) -> List<Size>? {
   proved require is_graph(hops)
   claim (result is none) == all_arrive(hops)
-  claim if result is some(cycle) { is_cycle(hops, cycle) }
+  claim if result is some(cycle) { is_cycle(hops, cycle) and has_no_repeats(cycle) }
   claim terminates
 
   var is_seen = List.filled(hops.size, false), path = List<Size>()
@@ -58,6 +58,7 @@ pub fn find_cycle(hops: [Size]) -> List<Size>? {
     var node: Size = start
     while node < hops.size and not is_seen[node] {
       invariant is_walk(hops, path, node)
+      invariant has_no_repeats(path) and every n in path { is_seen[n] }
       invariant start == if path.size == 0 { node } else { path[0] }
       invariant every n in 0..hops.size {
         if is_seen[n] { path.has(n) or arrives(hops, n) }
