@@ -91,6 +91,12 @@ pub fn Migration.audit(self, rounds: [List<Node>]) -> Flaw<Node>? {
     none => true
     some(:unknown(node)) => is_first_unknown(@nodes, rounds, node)
     some(found) => auditor.has_flaw(@graphs, @numbered(rounds), number_flaw(@nodes, found))
+      and auditor.is_first_flaw(@graphs, @numbered(rounds), number_flaw(@nodes, found))
+  }
+
+  // No round before the one that's shown can lose traffic.
+  claim if result is some(:loops(state)) {
+    every_round_is_safe(@graphs, @numbered(rounds)[..state.round_index])
   }
 
   claim terminates

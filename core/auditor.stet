@@ -62,11 +62,56 @@ pub spec fn has_flaw(graphs: Graphs, rounds: [List<Size>], flaw: Flaw<Size>) -> 
   }
 }
 
+// Whether nothing is wrong with these rounds, though they may leave changes for later.
+pub spec fn is_sound_so_far(graphs: Graphs, rounds: [List<Size>]) -> Bool {
+  every_round_is_safe(graphs, rounds) and every round in rounds {
+    every node in round {
+      node < graphs.node_count()
+        and graphs.old_hops[node] != graphs.new_hops[node]
+        and times_changed(rounds, node) == 1
+    }
+  }
+}
+
+// Whether the plan is sound up to the entry `rounds[r][at]`, and has the flaw once that's added.
+pub spec fn goes_wrong_at(
+  graphs: Graphs,
+  rounds: [List<Size>],
+  r: Int,
+  at: Int,
+  flaw: Flaw<Size>,
+) -> Bool {
+  0 <= r < rounds.size
+    and 0 <= at < rounds[r].size
+    and is_sound_so_far(graphs, rounds[..r] + [rounds[r][..at]])
+    and has_flaw(graphs, rounds[..r] + [rounds[r][..at + 1]], flaw)
+}
+
+// Whether the flaw is that of the first wrong entry, or if there's none, the lowest node left out.
+pub spec fn is_first_flaw(graphs: Graphs, rounds: [List<Size>], flaw: Flaw<Size>) -> Bool {
+  if flaw is :omitted(node) {
+    is_sound_so_far(graphs, rounds) and every lower: Size {
+      if lower < node { not has_flaw(graphs, rounds, :omitted(lower)) }
+    }
+  } else {
+    any r in 0..rounds.size {
+      any at in 0..rounds[r].size { goes_wrong_at(graphs, rounds, r, at, flaw) }
+    }
+  }
+}
+
 // Returns the first flaw in the plan's own order, or none if it has none.
 pub fn audit(graphs: Graphs, rounds: [List<Size>]) -> Flaw<Size>? {
   claim (result is none)
     == (changes_each_once(graphs, rounds) and every_round_is_safe(graphs, rounds))
-  claim if result is some(flaw) { has_flaw(graphs, rounds, flaw) }
+  claim if result is some(flaw) {
+    has_flaw(graphs, rounds, flaw) and is_first_flaw(graphs, rounds, flaw)
+  }
+
+  claim if result is some(:loops(state)) {
+    every_round_is_safe(graphs, rounds[..state.round_index])
+  }
+
   claim terminates
 
   var schedule = Schedule(graphs)
@@ -94,21 +139,29 @@ fn replay_round(edit schedule: Schedule, rounds: [List<Size>], round_index: Size
   proved require schedule.rounds == rounds[..round_index] and schedule.open_round == []
   claim schedule.graphs == old schedule.graphs and schedule.rounds == old schedule.rounds
   claim if result is some(flaw) {
-    has_flaw(schedule.graphs, rounds, flaw)
+    has_flaw(schedule.graphs, rounds, flaw) and is_first_flaw(schedule.graphs, rounds, flaw)
   } else {
     schedule.open_round == rounds[round_index]
   }
+
+  claim if result is some(:loops(state)) { state.round_index == round_index }
 
   round = rounds[round_index]
   for at, node in round {
     invariant schedule.open_round == round[..at]
 
     proof entry_is_counted(rounds, round_index, at)
+    proof schedule_is_sound(schedule)
     if node >= schedule.graphs.node_count() or not schedule.graphs.differ_at(node) {
+      prove goes_wrong_at(schedule.graphs, rounds, round_index, at, :unchanged(node))
       return :unchanged(node)
     }
 
-    if schedule.stages[node] != :waiting { return :repeated(node) }
+    if schedule.stages[node] != :waiting {
+      prove goes_wrong_at(schedule.graphs, rounds, round_index, at, :repeated(node))
+      return :repeated(node)
+    }
+
     if schedule.try_add(node) is some(cycle) {
       landed = changes_on_cycle(schedule.graphs, schedule.stages, cycle)
       prove every member in landed { member == node or round[..at].has(member) }
@@ -116,6 +169,13 @@ fn replay_round(edit schedule: Schedule, rounds: [List<Size>], round_index: Size
         schedule.graphs, schedule.rounds, schedule.open_round, node, cycle, landed,
       )
       proof landing_is_minimal(schedule.graphs, schedule.rounds, schedule.open_round, cycle, landed)
+      prove (rounds[..round_index] + [round[..at + 1]])[..round_index] == rounds[..round_index]
+      prove goes_wrong_at(schedule.graphs, rounds, round_index, at, :loops(Loop {
+        round_index,
+        landed,
+        cycle,
+      }))
+
       return :loops(Loop { round_index, landed, cycle })
     }
   }

@@ -98,3 +98,11 @@ proof fn flaw_breaks_a_rule(graphs: Graphs, rounds: [List<Size>], flaw: Flaw<Siz
     prove can_occur(graphs, stages, hops)
   }
 }
+
+proof fn schedule_is_sound(schedule: Schedule) {
+  spec rounds = schedule.rounds + [schedule.open_round]
+
+  claim is_sound_so_far(schedule.graphs, rounds)
+
+  prove every r in 0..rounds.size { rounds[..r] == schedule.rounds[..r] }
+}
