@@ -11,7 +11,7 @@ import ./core/names {
   has_defect, has_no_defect, is_first_unknown, knows_all, list_nodes, name_all, name_flaw,
   number_flaw, number_hops, numbers_of, stands_for, stays_at,
 }
-import ./core/planner { every_round_is_full }
+import ./core/planner { every_round_is_full, every_round_is_in_order }
 import ./core/rollout { Graphs, changes_each_once, every_round_is_safe }
 import ./core/routes { has_no_repeats }
 
@@ -40,6 +40,11 @@ pub fn Migration.new(
     result.nodes.key_at(result.graphs.node_count()) == destination
       and stands_for(result.nodes, result.graphs.old_hops, old_hops)
       and stands_for(result.nodes, result.graphs.new_hops, new_hops)
+  }
+
+  // Nodes are numbered in the old map's order, so that's the order that plans and audits go by.
+  claim if succeeds {
+    result.nodes.keys() == old_hops.keys().filter(node => node != destination) + [destination]
   }
 
   claim if succeeds {
@@ -74,6 +79,7 @@ pub fn Migration.plan(self) -> List<List<Node>> {
   claim every_round_is_safe(@graphs, @numbered(result))
   claim changes_each_once(@graphs, @numbered(result))
   claim every_round_is_full(@graphs, @numbered(result))
+  claim every_round_is_in_order(@graphs, @numbered(result))
   claim every round in result { round.size > 0 }
   claim terminates
 

@@ -124,16 +124,29 @@ pub fn list_nodes<Node: Key + Copy + Owned>(
     result.has(node) == (node == destination or old_hops.has(node) or new_hops.has(node))
   }
 
+  claim if every node, _ in new_hops { node == destination or old_hops.has(node) } {
+    result.keys() == old_hops.keys().filter(node => node != destination) + [destination]
+  }
+
   var nodes = Set<Node>()
+  spec var visited = 0
   for node, _ in old_hops {
+    invariant 0 <= visited <= old_hops.size and _rest.keys() == old_hops.keys()[visited..]
+    invariant nodes.keys() == old_hops.keys()[..visited].filter(n => n != destination)
     invariant every n: Node {
       nodes.has(n) == (n != destination and old_hops.has(n) and not _rest.has(n))
     }
 
     if node != destination { nodes.add(node) }
+    spec visited += 1
   }
 
+  spec old_nodes = nodes
   for node, _ in new_hops {
+    invariant if every n, _ in new_hops { n == destination or old_hops.has(n) } {
+      identical(nodes, old_nodes)
+    }
+
     invariant every n: Node {
       nodes.has(n)
         == (n != destination and (old_hops.has(n) or (new_hops.has(n) and not _rest.has(n))))

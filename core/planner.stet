@@ -31,10 +31,39 @@ pub spec fn every_round_is_full(graphs: Graphs, rounds: [List<Size>]) -> Bool {
   }
 }
 
+pub spec fn is_ascending(nodes: [Size]) -> Bool {
+  every j in 0..nodes.size {
+    every i in 0..j { nodes[i] < nodes[j] }
+  }
+}
+
+// The round that `node` would make with just those of its changes that have lower numbers.
+pub spec fn with_only_lower(stages: [Stage], node: Int) -> [Stage] {
+  range_list(0, stages.size).map(other => {
+    if other == node { return Stage.changing }
+    if other > node and stages[other] == :changing { Stage.waiting } else { stages[other] }
+  })
+}
+
+// Whether no change is kept waiting for the sake of one with a higher number.
+pub spec fn favors_lower(graphs: Graphs, stages: [Stage]) -> Bool {
+  every node in 0..stages.size {
+    if is_pending(graphs, stages, node) { not is_safe(graphs, with_only_lower(stages, node)) }
+  }
+}
+
+// Whether each round lists its nodes in order, and the lower node wins every tie.
+pub spec fn every_round_is_in_order(graphs: Graphs, rounds: [List<Size>]) -> Bool {
+  every r in 0..rounds.size {
+    is_ascending(rounds[r]) and favors_lower(graphs, stages_during(graphs, rounds[..r], rounds[r]))
+  }
+}
+
 pub fn plan(graphs: Graphs) -> List<List<Size>> {
   claim every_round_is_safe(graphs, result)
   claim changes_each_once(graphs, result)
   claim every_round_is_full(graphs, result)
+  claim every_round_is_in_order(graphs, result)
   claim every round in result { round.size > 0 }
   claim terminates
 
@@ -42,6 +71,7 @@ pub fn plan(graphs: Graphs) -> List<List<Size>> {
   while not pending.is_empty() {
     invariant schedule.graphs == graphs and lists_pending(graphs, schedule.stages, pending)
     invariant schedule.open_round == [] and every_round_is_full(graphs, schedule.rounds)
+    invariant every_round_is_in_order(graphs, schedule.rounds)
     invariant every round in schedule.rounds { round.size > 0 }
     decreases pending.size
 
@@ -76,10 +106,12 @@ fn changed_nodes(graphs: Graphs) -> List<Size> {
 // a change that doesn't fit in a round doesn't fit in a larger one either.
 fn fill_round(edit schedule: Schedule, pending: [Size]) -> List<Size> {
   proved require lists_pending(schedule.graphs, schedule.stages, pending)
+  proved require schedule.open_round == []
   spec graphs = old schedule.graphs
 
   claim schedule.graphs == graphs and schedule.rounds == old schedule.rounds
   claim lists_pending(graphs, schedule.stages, result) and is_full(graphs, schedule.stages)
+  claim is_ascending(schedule.open_round) and favors_lower(graphs, schedule.stages)
   claim result.size + schedule.open_round.size == pending.size + old schedule.open_round.size
 
   var postponed = List<Size>()
@@ -87,6 +119,14 @@ fn fill_round(edit schedule: Schedule, pending: [Size]) -> List<Size> {
     invariant postponed.size + schedule.open_round.size == at + old schedule.open_round.size
     invariant lists_pending(graphs, schedule.stages, postponed + pending[at..])
     invariant none_fits(graphs, schedule.stages, postponed)
+    invariant is_ascending(schedule.open_round + pending[at..])
+    invariant every n in postponed { not is_safe(graphs, with_only_lower(schedule.stages, n)) }
+
+    spec joined = schedule.stages.with_item_at(node, :changing)
+    prove with_only_lower(schedule.stages, node) == joined
+    prove every n in postponed {
+      with_only_lower(joined, n) == with_only_lower(schedule.stages, n)
+    }
 
     if schedule.try_add(node) is not none { postponed.push(node) }
   }

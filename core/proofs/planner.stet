@@ -1,11 +1,5 @@
 part of planner
 
-spec fn is_ascending(nodes: [Size]) -> Bool {
-  every j in 0..nodes.size {
-    every i in 0..j { nodes[i] < nodes[j] }
-  }
-}
-
 // Whether these are all of the changes that are still waiting, in order.
 spec fn lists_pending(graphs: Graphs, stages: [Stage], nodes: [Size]) -> Bool {
   is_ascending(nodes)
