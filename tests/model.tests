@@ -251,6 +251,43 @@ test "the audit is right for plans with several slips" (seed: u64) {
   for _ in 0..20 { model.check_audit(spoiled_plan(edit rng, model)) }
 }
 
+data Port { device: Text, slot: Int }
+
+// Neither field tells the ports apart by itself.
+fn port_of(node: Int) -> Port { Port { device: "switch {node / 3}", slot: node % 3 } }
+
+fn port_hops(hops: Hops) -> Map<Port, Port> {
+  Map.of_pairs(hops.map((node, hop) => (port_of(node), port_of(hop))))
+}
+
+fn port_rounds(rounds: Rounds) -> List<List<Port>> { rounds.map(round => round.map(port_of)) }
+
+fn port_flaw(flaw: Flaw<Int>) -> Flaw<Port> {
+  match flaw {
+    :unknown(node) => :unknown(port_of(node))
+    :unchanged(node) => :unchanged(port_of(node))
+    :repeated(node) => :repeated(port_of(node))
+    :omitted(node) => :omitted(port_of(node))
+    :loops(state) => :loops(Loop<Port> {
+      round_index: state.round_index,
+      landed: state.landed.map(port_of),
+      cycle: state.cycle.map(port_of),
+    })
+  }
+}
+
+test "records get the same plans and verdicts as numbers" (seed: u64) {
+  var rng = random.new(seed)
+  model = random_model(edit rng)
+  numbers = Migration(destination, model.old_hops, model.new_hops)
+  ports = Migration(port_of(destination), port_hops(model.old_hops), port_hops(model.new_hops))
+  expect ports.plan() == port_rounds(model.plan())
+  for _ in 0..10 {
+    rounds = spoiled_plan(edit rng, model)
+    expect ports.audit(port_rounds(rounds)) == numbers.audit(rounds).map(port_flaw)
+  }
+}
+
 // Of the destination and two nodes, each points at one of those, at a stranger, or has no entry.
 fn untidy_graphs() -> List<Hops> {
   all_maps(3, 5).map(
