@@ -22,7 +22,10 @@ pub type Flaw<Node: Owned> = flaw.Flaw<Node>
 pub type Loop<Node: Owned> = flaw.Loop<Node>
 
 // A move from an old graph to a new one. A node can be anything that a Map can have as its key.
-pub type Migration<Node: Key + Copy + Owned> { nodes: Set<Node>, graphs: Graphs }
+pub type Migration<Node: Key + Copy + Owned> {
+  internal readonly nodes: Set<Node>,
+  internal readonly graphs: Graphs,
+}
   claim @nodes.size == @graphs.node_count() + 1
 
 spec fn Migration.numbered(self, rounds: [List<Node>]) -> [List<Size>] {

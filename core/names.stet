@@ -48,7 +48,7 @@ pub spec fn stays_at<Node: Key + Copy + Owned>(destination: Node, hops: Map<Node
 }
 
 // A name that's unknown gets a number that no node has.
-spec fn number_of<Node: Key + Copy + Owned>(nodes: Set<Node>, name: Node) -> Size {
+pub spec fn number_of<Node: Key + Copy + Owned>(nodes: Set<Node>, name: Node) -> Size {
   Size(nodes.position(name) else nodes.size)
 }
 
