@@ -57,12 +57,18 @@ The proofs are checked for nodes that are Ints or Texts. They rely on the order 
 Only tested: the messages, which change wins a tie, which of several flaws is reported, and that a flaw other than a loop names the right node. The tests also compare the package with a model that tries every subset, on all pairs of graphs with up to four nodes for plans and three for audits, and on random larger ones.
 
 ## Speed
-Memory is linear in the number of nodes. So is time, if the two graphs' hops together form only small cycles. Where they're tangled all through, a round can take quadratic time. bench/main.stet measured these:
+Memory is linear in the number of nodes. Time depends on the largest *tangle*: a set of nodes that can all reach each other by a mix of old and new hops, which is a strongly connected component of the two graphs together. If tangles stay small, time is linear in the number of nodes. In a large one, a single round can take quadratic time, and there can be a round for each node.
+
+Short cycles don't make a tangle small, since they can link up. A reversed chain has only cycles of two nodes, but it's all one tangle, and takes quadratic time.
+
+None of that is proved. bench/main.stet measured these:
 
 | Migration | Nodes | Rounds | Plan | Audit |
 |-|-:|-:|-:|-:|
 | Other shortest routes across a grid | 1,000,000 | 1 | 0.25 s | 0.04 s |
 | Local changes all along a chain | 1,000,000 | 2 | 0.23 s | 0.05 s |
+| A chain that's reversed in sections of 100 | 100,000 | 100 | 0.08 s | 0.02 s |
+| | 1,000,000 | 100 | 0.9 s | 0.3 s |
 | One random tree to another | 10,000 | 3 | 0.03 s | 0.03 s |
 | | 100,000 | 4 | 11 s | 9 s |
 | A chain that's reversed | 10,000 | 10,000 | 0.7 s | 0.15 s |

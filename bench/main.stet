@@ -5,6 +5,7 @@ import reroute { Migration }
 type Shape =
   | grid      // Two sets of shortest routes across a square grid.
   | swaps     // A long chain, in which each pair of neighbors trades places.
+  | sections  // A long chain, in which each section of a fixed length turns around.
   | trees     // Two unrelated random trees.
   | chains    // Two unrelated random chains.
   | reversal  // A chain that turns around, which takes a round for each node.
@@ -12,6 +13,7 @@ type Shape =
 type Hops = Map<Int, Int>
 
 const destination = 0
+const section_size = 100
 
 fn make_graph(edit rng: random.Rng, shape: Shape, size: Int, is_new: Bool) -> Hops {
   var order = List.filled_by(size + 1, node => node)
@@ -19,6 +21,9 @@ fn make_graph(edit rng: random.Rng, shape: Shape, size: Int, is_new: Bool) -> Ho
     :grid => return grid_routes(edit rng, size)
     :swaps => if is_new {
       for at in 1..size by 2 { order.swap(at, at + 1) }
+    }
+    :sections => if is_new {
+      for at in 1..size by section_size { order[at..min(at + section_size, order.size)].reverse() }
     }
     :trees | :chains => rng.shuffle(edit order[1..])
     :reversal => if is_new { order[1..].reverse() }
@@ -44,7 +49,7 @@ fn grid_routes(edit rng: random.Rng, size: Int) -> Hops {
 }
 
 fn usage() -> u8 {
-  Log.line("usage: bench grid|swaps|trees|chains|reversal NODES")
+  Log.line("usage: bench grid|swaps|sections|trees|chains|reversal NODES")
   2
 }
 
