@@ -191,9 +191,6 @@ fn changes_on_cycle(graphs: Graphs, stages: [Stage], cycle: [Size]) -> List<Size
 
   var landed = List<Size>()
   for at, node in cycle {
-    invariant lists_needed(graphs, stages, cycle, at, landed)
-    invariant if has_no_repeats(cycle) { has_no_repeats(landed) }
-
     next = if at + 1 < cycle.size { cycle[at + 1] } else { cycle[0] }
     if stages[node] != :changed and next != graphs.old_hops[node] { landed.push(node) }
   }

@@ -69,9 +69,13 @@ pub fn plan(graphs: Graphs) -> List<List<Size>> {
 
   var pending = changed_nodes(graphs), schedule = Schedule(graphs)
   while not pending.is_empty() {
+    // `pending` is all that's left to do.
     invariant schedule.graphs == graphs and lists_pending(graphs, schedule.stages, pending)
-    invariant schedule.open_round == [] and every_round_is_full(graphs, schedule.rounds)
-    invariant every_round_is_in_order(graphs, schedule.rounds)
+
+    // A Schedule's own claims keep its rounds safe, and these keep them full and in order.
+    invariant schedule.open_round == []
+      and every_round_is_full(graphs, schedule.rounds)
+      and every_round_is_in_order(graphs, schedule.rounds)
     invariant every round in schedule.rounds { round.size > 0 }
     decreases pending.size
 

@@ -81,7 +81,6 @@ proof fn landing_is_minimal(
   prove every at in 0..landed.size {
     not is_cycle(hops_after(graphs, earlier, landed.without(at)), cycle)
   } by {
-    prove not landed.without(at).has(landed[at])
     prove hops_after(graphs, earlier, landed.without(at))[landed[at]] == graphs.old_hops[landed[at]]
   }
 }
@@ -103,6 +102,4 @@ proof fn schedule_is_sound(schedule: Schedule) {
   spec rounds = schedule.rounds + [schedule.open_round]
 
   claim is_sound_so_far(schedule.graphs, rounds)
-
-  prove every r in 0..rounds.size { rounds[..r] == schedule.rounds[..r] }
 }

@@ -21,7 +21,6 @@ proof fn safe_rounds_deliver<Node: Key + Copy + Owned>(
       }
     }
   } by {
-    prove numbered[..r] == rounds[..r].map(round => numbers_of(nodes, round))
     safe_state_delivers(nodes, graphs, old_hops, new_hops, rounds[..r], rounds[r], hops)
   }
 }
@@ -49,7 +48,6 @@ proof fn safe_state_delivers<Node: Key + Copy + Owned>(
     changed_by_name(nodes, earlier, n)
   }
 
-  prove can_occur(graphs, stages, numbers)
   prove follows(nodes, numbers, hops)
   prove every node, _ in old_hops { reaches(nodes.key_at(numbers.size), hops, node) } by {
     prove every steps: Steps {
