@@ -9,9 +9,10 @@
 1. My traffic reaches the destination from every node, whichever of a round's changes have landed.
 2. Each node whose next hop differs changes exactly once, and no other node is touched.
 3. A change waits only if adding it to the round could create a loop.
-4. If both of my graphs are sound, I get a plan.
+4. If both of my graphs are sound, I get a plan. If either isn't, they're refused.
 5. An audit passes my plan exactly when it keeps rules 1 and 2.
 6. When an audit shows me a loop, my plan can really get into that state, and traffic really circles there.
+7. Any other flaw that an audit reports is really in my plan, at the node that it names.
 
 ## Other rules
 - Changes are considered, and listed within a round, in the old map's order. So of two that can't share a round, the earlier goes first, and the same maps always give the same plan.

@@ -49,12 +49,21 @@ For graphs of any size:
 - Every node reaches the destination, under any subset of any round's changes.
 - Each node that differs changes exactly once, and no other is touched.
 - A change is postponed only if, with it in the round, some subset would keep traffic from arriving.
-- Graphs are refused only for a defect that they really have. Otherwise planning ends, with no empty round.
-- An audit passes a plan exactly when the first two of these hold. A loop that it shows is a real cycle, in a state that the plan can reach.
+- A round lists its nodes in the old map's order, and never keeps a change out for the sake of one that comes later in that order.
+- Planning ends, with no empty round, and the plan passes an audit.
+- Graphs are refused exactly when one of them has a defect, so in those that are accepted the destination forwards to no other node. The defect that's reported is real, and is the old graph's if that has one. A cycle in it goes round once.
+- An audit passes a plan exactly when the first two of these hold.
+- The flaw that an audit reports is real, and names the right node. It's the first unknown name, or else the plan's first wrong entry, or else the first node in the old map that's left out.
+- A loop that's shown is a real cycle, in a state that the plan can reach, and no earlier round can lose traffic. Its `cycle` goes round once. Its `landed` isn't empty and has no repeats, and without any one of those changes that cycle is gone.
 
-The proofs are checked for nodes that are Ints or Texts. They rely on the order in which Stet's graph library numbers components, which is checked on every call.
+Where the proofs stop:
+- They're checked for three types of node, which proved.stet lists: Int, Text, and a record of a Text and an Int. Other types run the same code, with no proof here.
+- They rely on the order in which Stet's graph library numbers components. That's checked on every call, which panics if it's wrong. They assume that library's claims, and std's.
+- They're about calls that return, and say nothing of time or memory.
 
-Only tested: the messages, which change wins a tie, which of several flaws is reported, and that a flaw other than a loop names the right node. The tests also compare the package with a model that tries every subset, on all pairs of graphs with up to four nodes for plans and three for audits, and on random larger ones.
+Only tested: the messages, which node a loop's `cycle` ends with, the order of its `landed`, and that no smaller part of `landed` makes some other loop.
+
+The tests also compare the package with a model that tries every subset, and expect its exact plan and its first flaw. They do so on all pairs of graphs with up to four nodes for plans and three for audits, and on random larger ones, where records have to get the same answers as numbers.
 
 ## Speed
 Memory is linear in the number of nodes. Time depends on the largest *tangle*: a set of nodes that can all reach each other by a mix of old and new hops, which is a strongly connected component of the two graphs together. If tangles stay small, time is linear in the number of nodes. In a large one, a single round can take quadratic time, and there can be a round for each node.
