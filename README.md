@@ -40,7 +40,7 @@ A `Flaw` and a `BadGraph` both print as a sentence, and you can match on them to
 | `:unchanged(node)` | Touches the destination, or a node that's the same in both graphs |
 | `:unknown(node)` | Names a node that's in neither graph |
 
-A `BadGraph` has a `side`, which is `:old_graph` or `:new_graph`, and a `defect`, which is `:cycle(nodes)`, `:no_next_hop(node)` or `:destination_forwards(hop)`. The destination needs no entry, but may point at itself.
+Catch a refusal with `catch BadGraph(bad) { … }`. It has a `side`, which is `:old_graph` or `:new_graph`, and a `defect`, which is `:cycle(nodes)`, `:no_next_hop(node)` or `:destination_forwards(hop)`. The destination needs no entry, but may point at itself.
 
 Both graphs need the same nodes. To add a node, set it up first, and list it in both with its new hop. To retire one, list it in both with its old hop, and take it down after the last round.
 

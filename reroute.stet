@@ -6,7 +6,6 @@ pub module
 must only panic explicitly
 
 import ./core/auditor
-import ./core/flaw
 import ./core/names {
   has_defect, has_no_defect, is_first_unknown, knows_all, list_nodes, name_all, name_flaw,
   number_flaw, number_hops, numbers_of, stands_for, stays_at,
@@ -15,11 +14,9 @@ import ./core/planner { every_round_is_full, every_round_is_in_order }
 import ./core/rollout { Graphs, changes_each_once, every_round_is_safe }
 import ./core/routes { has_no_repeats }
 
-pub type BadGraph<Node: Owned> = names.BadGraph<Node>
-pub type Defect<Node: Owned> = names.Defect<Node>
-pub type Side = names.Side
-pub type Flaw<Node: Owned> = flaw.Flaw<Node>
-pub type Loop<Node: Owned> = flaw.Loop<Node>
+// Callers' types are declared in parts of this module, and not given aliases here, because `catch`
+// can't name a generic type by an alias.
+part core/bad_graph, core/flaw
 
 // A move from an old graph to a new one. A node can be anything that a Map can have as its key.
 pub type Migration<Node: Key + Copy + Owned> {
@@ -59,7 +56,7 @@ pub fn Migration.new(
       and has_no_defect(destination, new_hops, old_hops.keys())
   }
 
-  claim if fails names.BadGraph { side, defect } {
+  claim if fails BadGraph { side, defect } {
     match side {
       :old_graph => has_defect(destination, old_hops, new_hops.keys(), defect)
       :new_graph => has_defect(destination, new_hops, old_hops.keys(), defect)
@@ -67,7 +64,7 @@ pub fn Migration.new(
     }
   }
 
-  claim if fails names.BadGraph { defect: :cycle(cycle), .. } { has_no_repeats(cycle) }
+  claim if fails BadGraph { defect: :cycle(cycle), .. } { has_no_repeats(cycle) }
   claim terminates
 
   nodes = list_nodes(destination, old_hops, new_hops)

@@ -1,5 +1,5 @@
 // Checks a plan that someone else wrote.
-import ./flaw { Flaw, Loop }
+import ../reroute { Flaw, Loop }
 import ./rollout {
   Graphs, Stage, can_occur, changes_each_once, every_round_is_safe, is_safe, stages_during,
   times_changed,

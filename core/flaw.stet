@@ -1,4 +1,5 @@
 // What an audit can find wrong with a plan.
+part of reroute
 
 pub type Flaw<Node: Owned> =
   | unknown(Node)    // The plan names a node that's in neither graph.
@@ -33,7 +34,7 @@ Loop<Node: Owned + Shown> is Shown {
   }
 }
 
-pub fn describe_cycle<Node: Shown>(nodes: [Node]) -> Text {
+fn describe_cycle<Node: Shown>(nodes: [Node]) -> Text {
   names = nodes.map(node => "{node}")
   (names + names.first_items(1)).join(" -> ")
 }
