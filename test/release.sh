@@ -18,3 +18,41 @@ readme_block stet > src/main.stet
 stet release
 out/main > printed.txt
 readme_block text | diff - printed.txt
+
+# Every public call and message, for several kinds of node.
+cat > every_call.txt <<'END'
+import net/reroute { BadGraph, Migration }
+
+data Port { device: Text, slot: Int }
+type Place = gateway | rack(Int)
+
+fn turns_around<Node: Key + Copy + Owned + Shown>(gateway: Node, a: Node, b: Node) -> Bool {
+  old_hops = Map<Node, Node>.of_pairs([(a, b), (b, gateway)])
+  new_hops = Map<Node, Node>.of_pairs([(a, gateway), (b, a)])
+  migration = Migration<Node>(gateway, old_hops, new_hops) catch BadGraph(bad) { panic("{bad}") }
+  migration.plan() == [[a], [b]]
+    and migration.audit([[a, b]]) is some(flaw)
+    and "{flaw}" == "round 1 loops if {b} changes first: {a} -> {b} -> {a}"
+}
+
+fn main() -> u8 {
+  is_right = turns_around<Int>(-1, Int.min_value(), Int.max_value())
+    and turns_around<Text>("", " ", "é")
+    and turns_around<(u32, u16)>((0, 0), (0, 1), (1, 0))
+    and turns_around<Place>(:gateway, :rack(0), :rack(1))
+    and turns_around<Port>(
+      Port { device: "core", slot: 0 },
+      Port { device: "edge", slot: 0 },
+      Port { device: "edge", slot: 1 },
+    )
+  if is_right { 0 } else { 1 }
+}
+END
+
+# A caller's own `must` line makes its release look harder at the package.
+for rule in '' 'must only panic explicitly'; do
+  { echo "$rule"; cat every_call.txt; } > src/main.stet
+  stet check --fix
+  stet release
+  out/main
+done
