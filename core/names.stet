@@ -159,7 +159,7 @@ pub fn number_hops<Node: Key + Copy + Owned>(
   claim if fails BadGraph { defect: :cycle(cycle), .. } { has_no_repeats(cycle) }
 
   count = nodes.size - 1
-  destination = nodes.key_at(count)
+  destination = name_of(nodes, count)
 
   // Many tables mark the destination by pointing it at itself, which does no harm.
   if hops.get(destination) is some(hop) and hop != destination {
@@ -168,7 +168,7 @@ pub fn number_hops<Node: Key + Copy + Owned>(
 
   var numbers = List<Size>()
   for number in 0..count {
-    node = nodes.key_at(number)
+    node = name_of(nodes, number)
     hop = hops.get(node) else fail BadGraph<Node> { side, defect: :no_next_hop(node) }
     numbers.push(nodes.position(hop) else fail BadGraph<Node> { side, defect: :no_next_hop(hop) })
   }
@@ -184,11 +184,22 @@ pub fn number_hops<Node: Key + Copy + Owned>(
   numbers
 }
 
+// A caller's release checks generic code again without its `proved require` lines, and refuses an
+// index that needs one. So this tests the number, though that's proved never to fail.
+fn name_of<Node: Key + Copy + Owned>(nodes: Set<Node>, number: Int) -> read Node {
+  proved require 0 <= number < nodes.size
+  claim result == nodes.key_at(number)
+  claim never panics
+
+  if not (0 <= number < nodes.size) { panic("every number is a node's position") }
+  nodes.key_at(number)
+}
+
 pub fn name_all<Node: Key + Copy + Owned>(nodes: Set<Node>, numbers: [Size]) -> List<Node> {
   proved require every number in numbers { number < nodes.size }
   claim numbers_of(nodes, result) == numbers
 
-  numbers.map(number => copy nodes.key_at(number))
+  numbers.map(number => copy name_of(nodes, number))
 }
 
 pub spec fn is_below(flaw: Flaw<Size>, limit: Int) -> Bool {
@@ -221,10 +232,10 @@ pub fn name_flaw<Node: Key + Copy + Owned>(nodes: Set<Node>, flaw: Flaw<Size>) -
   claim number_flaw(nodes, result) == flaw
 
   match flaw {
-    :unknown(number) => :unknown(nodes.key_at(number))
-    :unchanged(number) => :unchanged(nodes.key_at(number))
-    :repeated(number) => :repeated(nodes.key_at(number))
-    :omitted(number) => :omitted(nodes.key_at(number))
+    :unknown(number) => :unknown(name_of(nodes, number))
+    :unchanged(number) => :unchanged(name_of(nodes, number))
+    :repeated(number) => :repeated(name_of(nodes, number))
+    :omitted(number) => :omitted(name_of(nodes, number))
     :loops(Loop { round_index, landed, cycle }) =>
       :loops(Loop { round_index, landed: name_all(nodes, landed), cycle: name_all(nodes, cycle) })
   }
