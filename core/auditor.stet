@@ -32,7 +32,7 @@ pub spec fn shows_loop(
 }
 
 // Whether the cycle goes round once, and needs every one of the changes, which are listed once
-// each.
+// each and in its order.
 pub spec fn is_minimal(
   graphs: Graphs,
   earlier: [List<Size>],
@@ -42,6 +42,7 @@ pub spec fn is_minimal(
   has_no_repeats(cycle)
     and landed.size > 0
     and has_no_repeats(landed)
+    and landed == cycle.filter(node => landed.has(node))
     and every at in 0..landed.size {
       not is_cycle(hops_after(graphs, earlier, landed.without(at)), cycle)
     }
@@ -74,6 +75,7 @@ pub spec fn is_sound_so_far(graphs: Graphs, rounds: [List<Size>]) -> Bool {
 }
 
 // Whether the plan is sound up to the entry `rounds[r][at]`, and has the flaw once that's added.
+// A loop's cycle has to end with that entry.
 pub spec fn goes_wrong_at(
   graphs: Graphs,
   rounds: [List<Size>],
@@ -85,6 +87,7 @@ pub spec fn goes_wrong_at(
     and 0 <= at < rounds[r].size
     and is_sound_so_far(graphs, rounds[..r] + [rounds[r][..at]])
     and has_flaw(graphs, rounds[..r] + [rounds[r][..at + 1]], flaw)
+    and if flaw is :loops(state) { state.cycle.last() == rounds[r][at] } else { true }
 }
 
 // Whether the flaw is that of the first wrong entry, or if there's none, the lowest node left out.
@@ -187,10 +190,15 @@ fn replay_round(edit schedule: Schedule, rounds: [List<Size>], round_index: Size
 fn changes_on_cycle(graphs: Graphs, stages: [Stage], cycle: [Size]) -> List<Size> {
   proved require stages.size == graphs.node_count() and every node in cycle { node < stages.size }
   claim lists_needed(graphs, stages, cycle, cycle.size, result)
-  claim if has_no_repeats(cycle) { has_no_repeats(result) }
+  claim if has_no_repeats(cycle) {
+    has_no_repeats(result) and result == cycle.filter(node => result.has(node))
+  }
 
   var landed = List<Size>()
   for at, node in cycle {
+    invariant if has_no_repeats(cycle) { landed == cycle[..at].filter(n => landed.has(n)) }
+
+    proof push_keeps_order(cycle[..at], landed, node)
     next = if at + 1 < cycle.size { cycle[at + 1] } else { cycle[0] }
     if stages[node] != :changed and next != graphs.old_hops[node] { landed.push(node) }
   }

@@ -52,6 +52,7 @@ pub fn Schedule.try_add(edit self, node: Size) -> List<Size>? {
     @open_round == old @open_round + [node] and @stages == joined
   }
 
+  claim if result is some(cycle) { cycle.last() == node }
   claim @graphs == old @graphs and @rounds == old @rounds
 
   if @search.find_loop(@graphs, @stages, node) is some(cycle) { return cycle }

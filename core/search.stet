@@ -77,7 +77,7 @@ pub fn Search.find_loop(edit self, graphs: Graphs, stages: [Stage], node: Size) 
   spec joined = stages.with_item_at(node, :changing)
 
   claim (result is none) == is_safe(graphs, joined)
-  claim if result is some(cycle) { is_loop(graphs, joined, cycle) }
+  claim if result is some(cycle) { is_loop(graphs, joined, cycle) and cycle.last() == node }
   claim @suits(graphs)
   claim terminates
 

@@ -33,6 +33,12 @@ spec fn lists_needed(
     }
 }
 
+proof fn push_keeps_order(passed: [Size], landed: [Size], node: Size) {
+  claim if not passed.has(node) {
+    passed.filter(n => (landed + [node]).has(n)) == passed.filter(n => landed.has(n))
+  }
+}
+
 proof fn landing_closes_cycle(
   graphs: Graphs,
   earlier: [List<Size>],
@@ -68,6 +74,7 @@ proof fn landing_is_minimal(
 
   require is_safe(graphs, stages), is_cycle(hops_after(graphs, earlier, landed), cycle)
   require has_no_repeats(cycle), has_no_repeats(landed)
+  require landed == cycle.filter(node => landed.has(node))
   require lists_needed(graphs, stages, cycle, cycle.size, landed)
 
   claim is_minimal(graphs, earlier, landed, cycle)
