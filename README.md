@@ -54,14 +54,14 @@ For graphs of any size:
 - Graphs are refused exactly when one of them has a defect, so in those that are accepted the destination forwards to no other node. The defect that's reported is real, and is the old graph's if that has one. A cycle in it goes round once.
 - An audit passes a plan exactly when the first two of these hold.
 - The flaw that an audit reports is real, and names the right node. It's the first unknown name, or else the plan's first wrong entry, or else the first node in the old map that's left out.
-- A loop that's shown is a real cycle, in a state that the plan can reach, and no earlier round can lose traffic. Its `cycle` goes round once, and ends with the entry that's wrong. Its `landed` isn't empty, has no repeats and is in the cycle's order, and without any one of those changes that cycle is gone.
+- A loop that's shown is a real cycle, in a state that the plan can reach, and no earlier round can lose traffic. Its `cycle` goes round once, and ends with the entry that's wrong. Its `landed` isn't empty, has no repeats and is in the cycle's order. Without any one of those changes, no subset of the others makes that loop or any other.
 
 Where the proofs stop:
 - They're checked for three types of node, which proved.stet lists: Int, Text, and a record of a Text and an Int. Other types run the same code, with no proof here.
 - They rely on the order in which Stet's graph library numbers components. That's checked on every call, which panics if it's wrong. They assume that library's claims, and std's.
 - They're about calls that return, and say nothing of time or memory.
 
-Only tested: the messages, and that no smaller part of `landed` makes some other loop.
+Only tested: the messages, and that a program can add the package, catch its failures and be released.
 
 The tests also compare the package with a model that tries every subset, and expect its exact plan and its first flaw. They do so on all pairs of graphs with up to four nodes for plans and three for audits, and on random larger ones, where records have to get the same answers as numbers.
 

@@ -6,7 +6,7 @@ import ./rollout {
 }
 import ./routes { has_no_repeats, is_cycle }
 import ./schedule { Schedule }
-import ./search { following, is_loop }
+import ./search { following, has_no_shortcut, is_loop }
 
 part proofs/auditor
 
@@ -48,6 +48,13 @@ pub spec fn is_minimal(
     }
 }
 
+// Whether, without any one of these changes, the others can't lose traffic in any way.
+pub spec fn is_safe_with_fewer(graphs: Graphs, earlier: [List<Size>], landed: [Size]) -> Bool {
+  every at in 0..landed.size {
+    is_safe(graphs, stages_during(graphs, earlier, landed.without(at)))
+  }
+}
+
 // Whether a plan really has this flaw.
 pub spec fn has_flaw(graphs: Graphs, rounds: [List<Size>], flaw: Flaw<Size>) -> Bool {
   match flaw {
@@ -60,6 +67,7 @@ pub spec fn has_flaw(graphs: Graphs, rounds: [List<Size>], flaw: Flaw<Size>) -> 
       and graphs.old_hops[node] != graphs.new_hops[node]
     :loops(state) => shows_loop(graphs, rounds, state.round_index, state.landed, state.cycle)
       and is_minimal(graphs, rounds[..state.round_index], state.landed, state.cycle)
+      and is_safe_with_fewer(graphs, rounds[..state.round_index], state.landed)
   }
 }
 
@@ -172,6 +180,9 @@ fn replay_round(edit schedule: Schedule, rounds: [List<Size>], round_index: Size
         schedule.graphs, schedule.rounds, schedule.open_round, node, cycle, landed,
       )
       proof landing_is_minimal(schedule.graphs, schedule.rounds, schedule.open_round, cycle, landed)
+      proof fewer_changes_are_safe(
+        schedule.graphs, schedule.rounds, schedule.open_round, node, cycle, landed,
+      )
       prove (rounds[..round_index] + [round[..at + 1]])[..round_index] == rounds[..round_index]
       prove goes_wrong_at(schedule.graphs, rounds, round_index, at, :loops(Loop {
         round_index,

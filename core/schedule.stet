@@ -4,7 +4,7 @@ import ./rollout {
   times_changed,
 }
 import ./routes { all_arrive }
-import ./search { Search, is_loop }
+import ./search { Search, has_no_shortcut, is_loop }
 
 pub type Schedule {
   pub readonly graphs: Graphs,
@@ -52,7 +52,10 @@ pub fn Schedule.try_add(edit self, node: Size) -> List<Size>? {
     @open_round == old @open_round + [node] and @stages == joined
   }
 
-  claim if result is some(cycle) { cycle.last() == node }
+  claim if result is some(cycle) {
+    cycle.last() == node and has_no_shortcut(@graphs, joined, cycle)
+  }
+
   claim @graphs == old @graphs and @rounds == old @rounds
 
   if @search.find_loop(@graphs, @stages, node) is some(cycle) { return cycle }

@@ -5,7 +5,7 @@
 // when it leads back to the node.
 import graph
 import ./rollout { Graphs, Stage, can_occur, is_safe, may_step }
-import ./routes { Steps, all_arrive, arrives, arrives_within }
+import ./routes { Steps, all_arrive, arrives, arrives_within, is_cycle }
 
 part proofs/search
 
@@ -70,6 +70,22 @@ pub spec fn is_loop(graphs: Graphs, stages: [Stage], cycle: [Size]) -> Bool {
     and may_step(graphs, stages, cycle[cycle.size - 1], cycle[0])
 }
 
+// Whether each node of the cycle either follows it or still uses its old hop.
+pub spec fn follows_or_lags(graphs: Graphs, hops: [Size], cycle: [Size]) -> Bool {
+  hops.size == graphs.node_count() and every at, node in cycle {
+    node < hops.size and (hops[node] == following(cycle, at) or hops[node] == graphs.old_hops[node])
+  }
+}
+
+// Whether all traffic arrives as long as any change that the cycle needs hasn't landed.
+pub spec fn has_no_shortcut(graphs: Graphs, stages: [Stage], cycle: [Size]) -> Bool {
+  every hops: List<Size> {
+    if can_occur(graphs, stages, hops) and follows_or_lags(graphs, hops, cycle) {
+      is_cycle(hops, cycle) or all_arrive(hops)
+    }
+  }
+}
+
 // Returns a loop that could form if `node` joined the round, or none if it can join safely.
 pub fn Search.find_loop(edit self, graphs: Graphs, stages: [Stage], node: Size) -> List<Size>? {
   proved require @suits(graphs) and stages.size == graphs.node_count()
@@ -78,6 +94,7 @@ pub fn Search.find_loop(edit self, graphs: Graphs, stages: [Stage], node: Size) 
 
   claim (result is none) == is_safe(graphs, joined)
   claim if result is some(cycle) { is_loop(graphs, joined, cycle) and cycle.last() == node }
+  claim if result is some(cycle) { has_no_shortcut(graphs, joined, cycle) }
   claim @suits(graphs)
   claim terminates
 
@@ -95,13 +112,17 @@ pub fn Search.find_loop(edit self, graphs: Graphs, stages: [Stage], node: Size) 
       }
     }
 
+    invariant is_closed(graphs, stages, @ruled_out(path, floor))
+    invariant skips_only(graphs, stages, path, @ruled_out(path, floor))
     decreases (@marks.count(mark => mark != @number), path.size)
 
     if last == node {
       proof loop_is_unsafe(graphs, joined, path)
+      proof path_has_no_shortcut(graphs, stages, path, @ruled_out(path, floor))
       return path
     }
 
+    proof never_steps_back(graphs, stages, path)
     if @next_step(graphs, stages, last, floor) is some(next) {
       @marks[next] = @number
       path.push(next)
@@ -119,7 +140,7 @@ pub fn Search.find_loop(edit self, graphs: Graphs, stages: [Stage], node: Size) 
   none
 }
 
-// The old hop is tried first, which favors loops that need few changes to have landed.
+// The old hop is tried first, so that a loop takes a new hop only where the old one leads to none.
 fn Search.next_step(self, graphs: Graphs, stages: [Stage], node: Size, floor: u32) -> Size? {
   proved require @suits(graphs) and stages.size == graphs.node_count() and node <= stages.size
 

@@ -92,6 +92,42 @@ proof fn landing_is_minimal(
   }
 }
 
+proof fn fewer_changes_are_safe(
+  graphs: Graphs,
+  earlier: [List<Size>],
+  round: [Size],
+  added: Size,
+  cycle: [Size],
+  landed: [Size],
+) {
+  spec stages = stages_during(graphs, earlier, round)
+
+  require added < stages.size, stages[added] == :waiting
+
+  spec joined = stages.with_item_at(added, :changing)
+
+  require is_loop(graphs, joined, cycle), has_no_shortcut(graphs, joined, cycle)
+  require lists_needed(graphs, stages, cycle, cycle.size, landed), has_no_repeats(landed)
+  require is_cycle(hops_after(graphs, earlier, landed), cycle)
+  require every node in landed { node == added or round.has(node) }
+
+  claim is_safe_with_fewer(graphs, earlier, landed)
+
+  prove every at in 0..landed.size {
+    is_safe(graphs, stages_during(graphs, earlier, landed.without(at)))
+  } by {
+    fewer = stages_during(graphs, earlier, landed.without(at))
+    prove every hops: List<Size> {
+      if can_occur(graphs, fewer, hops) { routes.all_arrive(hops) }
+    } by {
+      prove can_occur(graphs, joined, hops)
+      prove search.follows_or_lags(graphs, hops, cycle)
+      prove hops[landed[at]] == graphs.old_hops[landed[at]]
+      prove not is_cycle(hops, cycle)
+    }
+  }
+}
+
 proof fn flaw_breaks_a_rule(graphs: Graphs, rounds: [List<Size>], flaw: Flaw<Size>) {
   require has_flaw(graphs, rounds, flaw)
   claim not (changes_each_once(graphs, rounds) and every_round_is_safe(graphs, rounds))

@@ -106,3 +106,99 @@ proof fn arrives_through(a: [Size], b: [Size], moved: Int, node: Int, steps: Int
     routes.arrives_by_next_hop(b, node)
   }
 }
+
+// The nodes that a search has finished with, or has no need to visit.
+spec fn Search.ruled_out(self, path: [Size], floor: u32) -> [Bool] {
+  range_list(0, min(@marks.size, @levels.size)).map(n => {
+    (@marks[n] == @number and not path.has(n)) or @levels[n] < floor
+  })
+}
+
+// Whether each old hop that the path could have taken, and didn't, is in the region.
+spec fn skips_only(graphs: Graphs, stages: [Stage], path: [Size], region: [Bool]) -> Bool {
+  stages.size == graphs.node_count()
+    and region.size == stages.size + 1
+    and every i in 1..path.size {
+      path[i - 1] < stages.size
+        and (stages[path[i - 1]] == :changed
+          or path[i] == graphs.old_hops[path[i - 1]]
+          or region[graphs.old_hops[path[i - 1]]])
+    }
+}
+
+proof fn never_steps_back(graphs: Graphs, stages: [Stage], path: [Size]) {
+  require is_safe(graphs, stages), is_path(graphs, stages, path)
+  claim every at in 0..path.size {
+    not may_step(graphs, stages, path[path.size - 1], path[at])
+  } by {
+    if may_step(graphs, stages, path[path.size - 1], path[at]) {
+      loop_is_unsafe(graphs, stages, path[at..])
+    }
+  }
+}
+
+proof fn path_has_no_shortcut(graphs: Graphs, stages: [Stage], path: [Size], region: [Bool]) {
+  require path.size > 0
+
+  spec node = path[path.size - 1]
+
+  require is_safe(graphs, stages), is_closed(graphs, stages, region)
+  require is_path(graphs, stages, path), skips_only(graphs, stages, path, region)
+  require node < stages.size, stages[node] == :waiting, not region[node]
+  require path[0] == graphs.new_hops[node], region.size <= Size.max_items()
+
+  spec joined = stages.with_item_at(node, :changing)
+
+  claim has_no_shortcut(graphs, joined, path)
+
+  prove every hops: List<Size> {
+    if can_occur(graphs, joined, hops) and follows_or_lags(graphs, hops, path) {
+      is_cycle(hops, path) or all_arrive(hops)
+    }
+  } by {
+    unlanded = hops.with_item_at(node, graphs.old_hops[node])
+    prove can_occur(graphs, stages, unlanded)
+    if hops[node] == graphs.old_hops[node] {
+      prove hops == unlanded
+    } else if first_exit(hops, path) is some(exit) {
+      prove region[hops[path[exit]]]
+      prove every at in 0..exit { hops[path[at]] == path[at + 1] }
+      prove every at in 0..=exit { path[at] != node }
+      detour_arrives(unlanded, hops, node, path[..exit + 1], region)
+    } else {
+      prove is_cycle(hops, path)
+    }
+  }
+}
+
+// The position of the first node that doesn't forward to the path's next one.
+spec fn first_exit(hops: [Size], path: [Size]) -> Int? {
+  claim every i in 1..=(result else (path.size - 1)) {
+    i < path.size and hops.get(path[i - 1]) == path[i]
+  }
+
+  claim if result is some(at) {
+    0 <= at < path.size - 1 and hops.get(path[at]) != path[at + 1]
+  }
+
+  if path.size < 2 { return none }
+  last = path.size - 2
+  if first_exit(hops, path[..last + 1]) is some(at) { return at }
+  if hops.get(path[last]) != path[last + 1] { last } else { none }
+}
+
+// A node can be sent along a walk that ends in the region, if it's outside them both.
+proof fn detour_arrives(a: [Size], b: [Size], moved: Int, walk: [Size], region: [Bool]) {
+  require differ_only_at(a, b, moved), all_arrive(a), stays_inside(a, region), not region[moved]
+  require walk.size > 0, every node in walk { node < a.size and node != moved }
+  require every i in 1..walk.size { a[walk[i - 1]] == walk[i] }
+  require b[moved] == walk[0], region[a[walk[walk.size - 1]]], region.size <= Size.max_items()
+
+  claim all_arrive(b)
+
+  prove every at in 0..walk.size { region[a[walk[at]]] or walk.has(a[walk[at]]) } by {
+    if at + 1 < walk.size { prove a[walk[at]] == walk[at + 1] }
+  }
+
+  redirect_arrives(a, b, moved, range_list(0, region.size).map(n => region[n] or walk.has(n)))
+}
