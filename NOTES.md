@@ -4,6 +4,7 @@
 - **May a node be in only one of the two graphs?** Decided: no. While it had no next hop it wouldn't reach the destination, and other changes would have to wait for it with no loop in sight. Such graphs are refused, and the node is named.
 - **Should an audit object to a plan that's safe, but slower than it need be?** Decided: no. Rule 3 binds the planner, and a person may have other reasons to wait.
 - **Does a plan need the fewest rounds?** Decided: no. The spec asks only that no round has room for one more change.
+- **How large a graph has to be planned quickly?** The spec gives no size. Decided: keep one plain search for each change in each round, whose worst cases are in README.md. If routes can be thousands of hops long, or 100,000 nodes can all get unrelated hops, searches would have to share their work, which means a new algorithm and proof.
 
 ## Rules that must always hold
 1. My traffic reaches the destination from every node, whichever of a round's changes have landed.

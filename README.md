@@ -66,7 +66,7 @@ Only tested: the messages, and that a program can add the package, catch its fai
 The tests also compare the package with a model that tries every subset, and expect its exact plan and its first flaw. They do so on all pairs of graphs with up to four nodes for plans and three for audits, and on random larger ones, where records have to get the same answers as numbers.
 
 ## Speed
-Memory is linear in the number of nodes. Time depends on the largest *tangle*: a set of nodes that can all reach each other by a mix of old and new hops, which is a strongly connected component of the two graphs together. If tangles stay small, time is linear in the number of nodes. In a large one, a single round can take quadratic time, and there can be a round for each node.
+Memory is linear in the number of nodes. Time depends on the largest *tangle*: a set of nodes that can all reach each other by a mix of old and new hops, which is a strongly connected component of the two graphs together. If tangles stay small, time is linear in the number of nodes. In a large one, a single round can take quadratic time, and there can be a round for each node, so **planning takes cubic time at worst**.
 
 Short cycles don't make a tangle small, since they can link up. A reversed chain has only cycles of two nodes, but it's all one tangle, and takes quadratic time.
 
@@ -82,3 +82,5 @@ None of that is proved. bench/main.stet measured these:
 | | 100,000 | 4 | 11 s | 9 s |
 | A chain that's reversed | 10,000 | 10,000 | 0.7 s | 0.15 s |
 | | 100,000 | 100,000 | 62 s | 18 s |
+| Half of a chain is reversed, and the rest waits to send through it | 1,000 | 501 | 0.12 s | 0.001 s |
+| | 8,000 | 4,001 | 57 s | 0.07 s |

@@ -9,6 +9,7 @@ type Shape =
   | trees     // Two unrelated random trees.
   | chains    // Two unrelated random chains.
   | reversal  // A chain that turns around, which takes a round for each node.
+  | hub       // A chain whose far half turns around, while the near half waits to send through it.
 
 type Hops = Map<Int, Int>
 
@@ -19,6 +20,7 @@ fn make_graph(edit rng: random.Rng, shape: Shape, size: Int, is_new: Bool) -> Ho
   var order = List.filled_by(size + 1, node => node)
   match shape {
     :grid => return grid_routes(edit rng, size)
+    :hub => return hub_routes(size, is_new)
     :swaps => if is_new {
       for at in 1..size by 2 { order.swap(at, at + 1) }
     }
@@ -48,8 +50,21 @@ fn grid_routes(edit rng: random.Rng, size: Int) -> Hops {
   hops
 }
 
+// The hub is the last node to turn. Until then, every round finds a long loop for each node that
+// waits, so planning takes cubic time.
+fn hub_routes(size: Int, is_new: Bool) -> Hops {
+  hub = size / 2 + 1
+  var hops = Hops()
+  for node in 1..=size {
+    new_hop = if node < hub { hub } else if node < size { node + 1 } else { destination }
+    hops[node] = if is_new { new_hop } else { node - 1 }
+  }
+
+  hops
+}
+
 fn usage() -> u8 {
-  Log.line("usage: bench grid|swaps|sections|trees|chains|reversal NODES")
+  Log.line("usage: bench grid|swaps|sections|trees|chains|reversal|hub NODES")
   2
 }
 
