@@ -26,11 +26,11 @@ round 1 loops if b changes first: a -> b -> a
 
 | Call | What it does |
 |-|-|
-| `Migration(destination, old_hops, new_hops)` | Takes each node's next hop, before and after. A node can be a Text, a number or a record. It fails with a `BadGraph` if either graph loses traffic by itself. |
+| `Migration(destination, old_hops, new_hops)` | Takes each node's next hop, before and after. A node can be anything that a Map can have as its key, such as a Text, an integer or a record. It fails with a `BadGraph` if either graph loses traffic by itself. |
 | `migration.plan()` | Returns a list of rounds, each a list of the nodes to switch to their new hops. No round has room for another change, but another plan may have fewer rounds. |
 | `migration.audit(rounds)` | Returns a `Flaw`, or none if the plan is safe and complete. |
 
-A `Flaw` and a `BadGraph` both print as a sentence, and you can match on them too.
+A `Flaw` and a `BadGraph` both print as a sentence, if your nodes can be printed, and you can match on them too.
 
 | Flaw | The plan |
 |-|-|
