@@ -104,6 +104,7 @@ pub fn Search.find_loop(edit self, graphs: Graphs, stages: [Stage], node: Size) 
   @marks[start] = @number
   var path: List<Size> = [start]
   while path.last() is some(last) {
+    // Every node on the path is marked, so the search never adds one twice.
     invariant is_path(graphs, stages, path) and (path.size == 0 or path[0] == start)
     invariant every i in 0..path.size { path[i] < @marks.size and @marks[path[i]] == @number }
     invariant every n in 0..stages.size {

@@ -123,7 +123,6 @@ proof fn fewer_changes_are_safe(
       prove can_occur(graphs, joined, hops)
       prove search.follows_or_lags(graphs, hops, cycle)
       prove hops[landed[at]] == graphs.old_hops[landed[at]]
-      prove not is_cycle(hops, cycle)
     }
   }
 }

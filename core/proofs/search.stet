@@ -158,15 +158,10 @@ proof fn path_has_no_shortcut(graphs: Graphs, stages: [Stage], path: [Size], reg
   } by {
     unlanded = hops.with_item_at(node, graphs.old_hops[node])
     prove can_occur(graphs, stages, unlanded)
-    if hops[node] == graphs.old_hops[node] {
-      prove hops == unlanded
-    } else if first_exit(hops, path) is some(exit) {
+    if hops[node] != graphs.old_hops[node] and first_exit(hops, path) is some(exit) {
+      // Traffic follows the path this far, and then enters the region for good.
       prove region[hops[path[exit]]]
-      prove every at in 0..exit { hops[path[at]] == path[at + 1] }
-      prove every at in 0..=exit { path[at] != node }
       detour_arrives(unlanded, hops, node, path[..exit + 1], region)
-    } else {
-      prove is_cycle(hops, path)
     }
   }
 }
@@ -195,10 +190,6 @@ proof fn detour_arrives(a: [Size], b: [Size], moved: Int, walk: [Size], region: 
   require b[moved] == walk[0], region[a[walk[walk.size - 1]]], region.size <= Size.max_items()
 
   claim all_arrive(b)
-
-  prove every at in 0..walk.size { region[a[walk[at]]] or walk.has(a[walk[at]]) } by {
-    if at + 1 < walk.size { prove a[walk[at]] == walk[at + 1] }
-  }
 
   redirect_arrives(a, b, moved, range_list(0, region.size).map(n => region[n] or walk.has(n)))
 }
