@@ -1,25 +1,26 @@
 # Notes
 
 ## Open questions about the spec
-- **May a node be in only one of the two graphs?** Decided: no. While it had no next hop it wouldn't reach the destination, and other changes would have to wait for it with no loop in sight. Such graphs are refused, and the node is named.
-- **Should an audit object to a plan that's safe, but slower than it need be?** Decided: no. Rule 3 binds the planner, and a person may have other reasons to wait.
-- **Does a plan need the fewest rounds?** Decided: no. The spec asks only that no round has room for one more change.
-- **How large a graph has to be planned quickly?** The spec gives no size. Decided: keep one plain search for each change in each round, whose worst cases are in README.md. If routes can be thousands of hops long, or 100,000 nodes can all get unrelated hops, searches would have to share their work, which means a new algorithm and proof.
+None.
 
 ## Rules that must always hold
-1. My traffic reaches the destination from every node, whichever of a round's changes have landed.
-2. Each node whose next hop differs changes exactly once, and no other node is touched.
-3. A change waits only if adding it to the round could create a loop.
+1. Whichever of a round's changes have landed, no node forwards to an absent one, and every node that's present reaches a destination.
+2. Each node that differs changes exactly once, and no other node is touched. A node differs if it gets another hop, joins, leaves, becomes a destination or stops being one.
+3. A change waits only if adding it to the round could create a loop or strand traffic.
 4. If both of my graphs are sound, I get a plan. If either isn't, they're refused.
-5. An audit passes my plan exactly when it keeps rules 1 and 2.
-6. When an audit shows me a loop, my plan can really get into that state, and traffic really circles there.
+5. An audit passes my plan exactly when it keeps rules 1 and 2, even if it's slower than it need be.
+6. When an audit shows me a loop or a stranding, my plan can really get into that state, and traffic really circles or is stranded there.
 7. Any other flaw that an audit reports is really in my plan, at the node that it names.
 
 ## Other rules
-- Changes are considered, and listed within a round, in the old map's order. So of two that can't share a round, the earlier goes first, and the same maps always give the same plan.
+- Nodes have an order. With one destination it's the old map's. With whole tables it goes by each node's first mention among the old map's keys, the old destinations, the new map's keys and the new destinations. A destination that points at itself is one of its map's keys.
+- Changes are considered, and listed within a round, in that order. So of two that can't share a round, the earlier goes first, and the same graphs always give the same plan.
 - Graphs that agree get a plan with no rounds.
-- An audit reports one flaw: the first unknown name if there is one, or else the first entry of the plan that's wrong, or else the first node in the old map that's left out.
+- An audit reports one flaw: the first unknown name if there is one, or else the first entry of the plan that's wrong, or else the first node in order that's left out.
+- An entry that could both strand and loop is reported as stranding. Of several senders that it strands, the first in order is named.
 - A loop's `cycle` goes round once, and ends with the entry that's wrong. Its `landed` is in the cycle's order, and no smaller part of it makes any loop.
 - An audit accepts empty rounds.
 - If both graphs have a defect, the old graph's is reported.
+- Of several defects in one graph, a destination that forwards is reported first, then a missing hop, and then a loop. Of several of one kind, it's the first that's met by taking the nodes in order.
+- A large table with short routes and small tangles is planned and audited quickly, however many nodes join or leave. Long routes and large tangles may be slow.
 - Messages count rounds from 1, and `round_index` counts from 0.
