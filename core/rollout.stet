@@ -2,7 +2,8 @@
 // in routes.stet.
 import ./routes { all_arrive, is_graph }
 
-// Two graphs on the same nodes, in each of which every node reaches the destination.
+// Two graphs with the same numbering, in each of which every node that's present reaches the
+// destination.
 pub type Graphs { pub readonly old_hops: List<Size>, pub readonly new_hops: List<Size> }
   claim @old_hops.size == @new_hops.size
   claim is_graph(@old_hops) and is_graph(@new_hops)
@@ -25,6 +26,16 @@ pub fn Graphs.differ_at(self, node: Size) -> Bool {
   @old_hops[node] != @new_hops[node]
 }
 
+// Whether this is a node that only the new graph has.
+pub fn Graphs.joins(self, node: Size) -> Bool {
+  node < @node_count() and @old_hops[node] > @node_count() and @differ_at(node)
+}
+
+// Whether this is a node that only the old graph has.
+pub fn Graphs.leaves(self, node: Size) -> Bool {
+  node < @node_count() and @new_hops[node] > @node_count() and @differ_at(node)
+}
+
 // A node is changing while its round is under way, and may then be using either of its hops.
 pub type Stage = waiting | changing | changed
 
@@ -42,7 +53,7 @@ pub spec fn can_occur(graphs: Graphs, stages: [Stage], hops: [Size]) -> Bool {
     and every node in 0..hops.size { may_step(graphs, stages, node, hops[node]) }
 }
 
-// Whether every node reaches the destination, whichever changes have landed.
+// Whether every node that's present reaches the destination, whichever changes have landed.
 pub spec fn is_safe(graphs: Graphs, stages: [Stage]) -> Bool {
   every hops: List<Size> {
     if can_occur(graphs, stages, hops) { all_arrive(hops) }

@@ -1,11 +1,21 @@
 // One next-hop graph, with numbers for nodes. In a list `hops`, node n forwards to `hops[n]`, and
-// the destination has the number `hops.size`.
+// the destination has the number `hops.size`. A node that's absent has the number after that in
+// place of a hop.
 
 part proofs/routes
 
-// Whether every next hop is a node or the destination.
+// Whether every node is absent, or forwards to a node or the destination.
 pub spec fn is_graph(hops: [Size]) -> Bool {
-  every node in 0..hops.size { hops[node] <= hops.size }
+  every node in 0..hops.size { hops[node] <= hops.size + 1 }
+}
+
+pub spec fn is_absent(hops: [Size], node: Int) -> Bool {
+  0 <= node < hops.size and hops[node] == hops.size + 1
+}
+
+// Whether no node forwards to one that's absent.
+pub spec fn has_no_dead_end(hops: [Size]) -> Bool {
+  every node in 0..hops.size { not is_absent(hops, hops[node]) }
 }
 
 // Whether traffic from this node gets to the destination in at most this many steps.
@@ -22,8 +32,9 @@ pub spec fn arrives(hops: [Size], node: Int) -> Bool {
   any steps: Steps { arrives_within(hops, node, steps.count) }
 }
 
+// Whether every node that's present reaches the destination.
 pub spec fn all_arrive(hops: [Size]) -> Bool {
-  every node in 0..hops.size { arrives(hops, node) }
+  every node in 0..hops.size { is_absent(hops, node) or arrives(hops, node) }
 }
 
 // Whether each of these nodes forwards to the next, and the last to the first.
@@ -40,9 +51,9 @@ pub spec fn has_no_repeats<Node: Exact + Equal>(nodes: [Node]) -> Bool {
   }
 }
 
-// Returns a cycle, or none if every node reaches the destination. It follows each hop once.
+// Returns a cycle, or none if all traffic arrives. It follows each hop once.
 pub fn find_cycle(hops: [Size]) -> List<Size>? {
-  proved require is_graph(hops)
+  proved require is_graph(hops) and has_no_dead_end(hops)
   claim (result is none) == all_arrive(hops)
   claim if result is some(cycle) { is_cycle(hops, cycle) and has_no_repeats(cycle) }
   claim terminates

@@ -1,4 +1,4 @@
-// Decides whether one more change fits in a round.
+// Decides whether one more change could make a round loop.
 //
 // A loop uses one hop of each node on it, so some subset of a round can loop exactly when the union
 // of the possible steps has a cycle. If that union has none yet, a node's new hop adds one exactly
@@ -19,11 +19,11 @@ pub type Search {
   claim every node in 0..@marks.size { @marks[node] <= @number }
 
 pub spec fn Search.suits(self, graphs: Graphs) -> Bool {
-  @marks.size == graphs.node_count() + 1 and never_climbs(graphs, @levels)
+  @marks.size == graphs.node_count() + 2 and never_climbs(graphs, @levels)
 }
 
 spec fn never_climbs(graphs: Graphs, levels: [u32]) -> Bool {
-  levels.size == graphs.node_count() + 1 and every node in 0..graphs.node_count() {
+  levels.size == graphs.node_count() + 2 and every node in 0..graphs.node_count() {
     levels[graphs.old_hops[node]] <= levels[node] and levels[graphs.new_hops[node]] <= levels[node]
   }
 }
@@ -31,14 +31,14 @@ spec fn never_climbs(graphs: Graphs, levels: [u32]) -> Bool {
 pub fn Search.new(graphs: Graphs) -> Search {
   claim result.suits(graphs)
 
-  Search { levels: find_levels(graphs), marks: List.filled(graphs.node_count() + 1, 0), number: 0 }
+  Search { levels: find_levels(graphs), marks: List.filled(graphs.node_count() + 2, 0), number: 0 }
 }
 
 // The levels are the strongly connected components of the two graphs together.
 fn find_levels(graphs: Graphs) -> List<u32> {
   claim never_climbs(graphs, result)
 
-  both = graph.Graph.filled_by(graphs.node_count() + 1, (edit edges, node) => {
+  both = graph.Graph.filled_by(graphs.node_count() + 2, (edit edges, node) => {
     if node < graphs.node_count() {
       edges.add(graphs.old_hops[node])
       edges.add(graphs.new_hops[node])
@@ -143,9 +143,9 @@ pub fn Search.find_loop(edit self, graphs: Graphs, stages: [Stage], node: Size) 
 
 // The old hop is tried first, so that a loop takes a new hop only where the old one leads to none.
 fn Search.next_step(self, graphs: Graphs, stages: [Stage], node: Size, floor: u32) -> Size? {
-  proved require @suits(graphs) and stages.size == graphs.node_count() and node <= stages.size
+  proved require @suits(graphs) and stages.size == graphs.node_count()
 
-  if node == graphs.node_count() { return none }
+  if node >= graphs.node_count() { return none }
   old_hop = graphs.old_hops[node]
   if stages[node] != :changed and @needs_visit(old_hop, floor) { return old_hop }
   new_hop = graphs.new_hops[node]

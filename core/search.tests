@@ -14,3 +14,10 @@ test "two changes that are each safe alone can loop together" {
   expect search.find_loop(graphs, [:waiting, :waiting, :waiting, :waiting], each(0, 2)) is none
   expect search.find_loop(graphs, [:changing, :waiting, :waiting, :waiting], 2) == [3, 0, 1, 2]
 }
+
+test "a node that joins or leaves makes no loop" {
+  // Node 0 is replaced by node 1.
+  graphs = Graphs([2, 3], [3, 2])
+  var search = Search(graphs)
+  expect search.find_loop(graphs, [:waiting, :waiting], each(0, 1)) is none
+}
