@@ -1,10 +1,10 @@
 // Checks a plan that someone else wrote.
-import ../reroute { Flaw, Loop }
+import ../reroute { Flaw, Loop, Stranding }
 import ./rollout {
   Graphs, Stage, can_occur, changes_each_once, every_round_is_safe, is_safe, stages_during,
   times_changed,
 }
-import ./routes { has_no_repeats, is_cycle }
+import ./routes { has_no_repeats, is_absent, is_cycle }
 import ./schedule { Schedule }
 import ./search { following, has_no_shortcut, is_loop }
 
@@ -55,6 +55,17 @@ pub spec fn is_safe_with_fewer(graphs: Graphs, earlier: [List<Size>], landed: [S
   }
 }
 
+// Whether the entry is part of that round, and leaves the sender forwarding to an absent node. No
+// node with a lower number may be doing so.
+pub spec fn shows_stranding(graphs: Graphs, rounds: [List<Size>], state: Stranding<Size>) -> Bool {
+  if state.round_index >= rounds.size or state.sender >= graphs.node_count() { return false }
+  hops = hops_after(graphs, rounds[..state.round_index], [state.entry])
+  rounds[state.round_index].has(state.entry)
+    and hops[state.sender] == state.absent
+    and is_absent(hops, state.absent)
+    and every lower in 0..state.sender { not is_absent(hops, hops[lower]) }
+}
+
 // Whether a plan really has this flaw.
 pub spec fn has_flaw(graphs: Graphs, rounds: [List<Size>], flaw: Flaw<Size>) -> Bool {
   match flaw {
@@ -68,6 +79,7 @@ pub spec fn has_flaw(graphs: Graphs, rounds: [List<Size>], flaw: Flaw<Size>) -> 
     :loops(state) => shows_loop(graphs, rounds, state.round_index, state.landed, state.cycle)
       and is_minimal(graphs, rounds[..state.round_index], state.landed, state.cycle)
       and is_safe_with_fewer(graphs, rounds[..state.round_index], state.landed)
+    :strands(state) => shows_stranding(graphs, rounds, state)
   }
 }
 
@@ -173,7 +185,13 @@ fn replay_round(edit schedule: Schedule, rounds: [List<Size>], round_index: Size
       return :repeated(node)
     }
 
-    if schedule.try_add(node) is some(cycle) {
+    obstacle = schedule.try_add(node)
+    if obstacle is some(:strands) {
+      (sender, absent) = find_dead_end(schedule.graphs, schedule.stages, node)
+      return :strands(Stranding { round_index, entry: node, sender, absent })
+    }
+
+    if obstacle is some(:loops(cycle)) {
       landed = changes_on_cycle(schedule.graphs, schedule.stages, cycle)
       prove every member in landed { member == node or round[..at].has(member) }
       proof landing_closes_cycle(
@@ -195,6 +213,16 @@ fn replay_round(edit schedule: Schedule, rounds: [List<Size>], round_index: Size
   }
 
   none
+}
+
+// Returns the first node that forwards to an absent one if this change lands first, and its hop.
+fn find_dead_end(graphs: Graphs, stages: [Stage], node: Size) -> (Size, Size) {
+  if not graphs.leaves(node) { return (node, graphs.new_hops[node]) }
+  for sender, hop in graphs.old_hops {
+    if hop == node and stages[sender] != :changed { return (sender, node) }
+  }
+
+  panic("a node that can't leave yet has a sender")
 }
 
 // The changes of the open round that have to land for traffic to take this cycle.

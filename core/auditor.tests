@@ -25,3 +25,13 @@ test "a loop is shown with just the changes that it needs" {
   expect audit(Graphs([4, 2, 4, 0], [1, 4, 3, 4]), [[0, 1, 3, 2]])
     == :loops(Loop { round_index: 0, landed: [0, 2], cycle: [3, 0, 1, 2] })
 }
+
+test "a stranding is shown with the first sender that hasn't turned away" {
+  // Nodes 0, 1 and 2 send through node 3, which node 4 replaces. The hop 6 means absent.
+  graphs = Graphs([3, 3, 3, 5, 6], [4, 4, 4, 6, 5])
+  expect audit(graphs, [[4], [0, 1, 2], [3]]) is none
+  expect audit(graphs, [[4, 2]])
+    == :strands(Stranding { round_index: 0, entry: 2, sender: 2, absent: 4 })
+  expect audit(graphs, [[4], [0], [2, 1, 3]])
+    == :strands(Stranding { round_index: 2, entry: 3, sender: 1, absent: 3 })
+}

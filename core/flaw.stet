@@ -7,11 +7,16 @@ pub type Flaw<Node: Owned> =
   | repeated(Node)   // It changes a node more than once.
   | omitted(Node)    // It never changes a node that differs.
   | loops(Loop<Node>)
+  | strands(Stranding<Node>)
 
 // A partial state that breaks a plan. Every earlier round has landed in full, and of the round at
 // `round_index`, which counts from 0, only the changes in `landed` have. Each node of `cycle` then
 // forwards to the next, and the last to the first.
 pub data Loop<Node: Owned> { round_index: Size, landed: List<Node>, cycle: List<Node> }
+
+// Another such state. Every earlier round has landed in full, and of the round at `round_index`,
+// only the change to `entry` has. Then `sender` forwards to a node that's absent.
+pub data Stranding<Node: Owned> { round_index: Size, entry: Node, sender: Node, absent: Node }
 
 Flaw<Node: Owned + Shown> is Shown {
   fn text(self) -> Text {
@@ -21,6 +26,7 @@ Flaw<Node: Owned + Shown> is Shown {
       :repeated(node) => "{node} is in the plan more than once"
       :omitted(node) => "{node} has to change, but isn't in the plan"
       :loops(state) => "{state}"
+      :strands(state) => "{state}"
     }
   }
 }
@@ -31,6 +37,13 @@ Loop<Node: Owned + Shown> is Shown {
     landed = @landed.map(node => "{node}").join(" and ")
     verb = if @landed.size == 1 { "changes" } else { "change" }
     "round {@round_index + 1} loops if {landed} {verb} first: {describe_cycle(@cycle)}"
+  }
+}
+
+Stranding<Node: Owned + Shown> is Shown {
+  fn text(self) -> Text {
+    dead_end = "{@sender} -> {@absent}, which is absent"
+    "round {@round_index + 1} strands traffic if {@entry} changes first: {dead_end}"
   }
 }
 

@@ -1,5 +1,5 @@
 // Checks the caller's graphs, and numbers their nodes as the other modules expect.
-import ../reroute { BadGraph, Defect, Flaw, Loop, Side }
+import ../reroute { BadGraph, Defect, Flaw, Loop, Side, Stranding }
 import ./routes { all_arrive, find_cycle, has_no_repeats, is_graph }
 
 part proofs/names
@@ -207,6 +207,7 @@ pub spec fn is_below(flaw: Flaw<Size>, limit: Int) -> Bool {
     :unknown(n) | :unchanged(n) | :repeated(n) | :omitted(n) => n < limit
     :loops(state) => (every n in state.landed { n < limit })
       and every n in state.cycle { n < limit }
+    :strands(state) => state.entry < limit and state.sender < limit and state.absent < limit
   }
 }
 
@@ -224,6 +225,12 @@ pub spec fn number_flaw<Node: Key + Copy + Owned>(
       landed: numbers_of(nodes, landed),
       cycle: numbers_of(nodes, cycle),
     })
+    :strands(Stranding { round_index, entry, sender, absent }) => :strands(Stranding {
+      round_index,
+      entry: number_of(nodes, entry),
+      sender: number_of(nodes, sender),
+      absent: number_of(nodes, absent),
+    })
   }
 }
 
@@ -238,5 +245,11 @@ pub fn name_flaw<Node: Key + Copy + Owned>(nodes: Set<Node>, flaw: Flaw<Size>) -
     :omitted(number) => :omitted(name_of(nodes, number))
     :loops(Loop { round_index, landed, cycle }) =>
       :loops(Loop { round_index, landed: name_all(nodes, landed), cycle: name_all(nodes, cycle) })
+    :strands(Stranding { round_index, entry, sender, absent }) => :strands(Stranding<Node> {
+      round_index,
+      entry: name_of(nodes, entry),
+      sender: name_of(nodes, sender),
+      absent: name_of(nodes, absent),
+    })
   }
 }

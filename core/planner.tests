@@ -15,3 +15,9 @@ test "a chain is reversed one node at a time" {
 test "of two changes that only loop together, the lower node goes first" {
   expect plan(Graphs([4, 2, 4, 0], [1, 4, 3, 4])) == [[0, 1, 3], [2]]
 }
+
+test "a route is built from its end, and taken down from its start" {
+  // The hop 4 means absent.
+  expect plan(Graphs([4, 4, 4], [1, 2, 3])) == [[2], [1], [0]]
+  expect plan(Graphs([1, 2, 3], [4, 4, 4])) == [[0], [1], [2]]
+}

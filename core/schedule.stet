@@ -5,6 +5,7 @@ import ./rollout {
 }
 import ./routes { all_arrive }
 import ./search { Search, has_no_shortcut, is_loop }
+import ./senders { Senders }
 
 pub type Schedule {
   pub readonly graphs: Graphs,
@@ -12,6 +13,7 @@ pub type Schedule {
   pub readonly open_round: List<Size>,
   pub readonly stages: List<Stage>,
   search: Search,
+  senders: Senders,
 }
   claim @stages == stages_during(@graphs, @rounds, @open_round)
   claim every_round_is_safe(@graphs, @rounds) and is_safe(@graphs, @stages)
@@ -29,6 +31,9 @@ pub type Schedule {
     every node in round { node < @stages.size }
   }
 
+// Why a change doesn't fit in a round. If it could both strand and loop, this is `strands`.
+pub type Obstacle = strands | loops(List<Size>)
+
 pub fn Schedule.new(take graphs: Graphs) -> Schedule {
   claim result.graphs == old graphs and result.rounds == [] and result.open_round == []
 
@@ -37,28 +42,38 @@ pub fn Schedule.new(take graphs: Graphs) -> Schedule {
     if can_occur(graphs, stages, hops) { hops == graphs.old_hops }
   }
 
-  Schedule { search: Search(graphs), graphs, rounds: [], open_round: [], stages }
+  Schedule {
+    search: Search(graphs),
+    senders: Senders(graphs),
+    graphs,
+    rounds: [],
+    open_round: [],
+    stages,
+  }
 }
 
-// Adds a node's change to the open round, or else returns the loop that it could create.
-pub fn Schedule.try_add(edit self, node: Size) -> List<Size>? {
+// Adds a node's change to the open round, or else returns what's in its way.
+pub fn Schedule.try_add(edit self, node: Size) -> Obstacle? {
   proved require node < @stages.size and @stages[node] == :waiting and @graphs.differ_at(node)
   spec joined = (old @stages).with_item_at(node, :changing)
 
   claim (result is none) == is_safe(@graphs, joined)
-  claim if result is some(cycle) {
-    is_loop(@graphs, joined, cycle) and @open_round == old @open_round and @stages == old @stages
+  claim if result is not none {
+    @open_round == old @open_round and @stages == old @stages
   } else {
     @open_round == old @open_round + [node] and @stages == joined
   }
 
-  claim if result is some(cycle) {
-    cycle.last() == node and has_no_shortcut(@graphs, joined, cycle)
+  claim if result is some(:loops(cycle)) {
+    is_loop(@graphs, joined, cycle)
+      and cycle.last() == node
+      and has_no_shortcut(@graphs, joined, cycle)
   }
 
   claim @graphs == old @graphs and @rounds == old @rounds
 
-  if @search.find_loop(@graphs, @stages, node) is some(cycle) { return cycle }
+  if @senders.could_strand(@graphs, @stages, node) { return :strands }
+  if @search.find_loop(@graphs, @stages, node) is some(cycle) { return :loops(cycle) }
   @stages[node] = :changing
   @open_round.push(node)
   none
@@ -79,6 +94,7 @@ pub fn Schedule.end_round(edit self) {
     }
 
     @stages[node] = :changed
+    @senders.land(@graphs, node)
   }
 
   prove every hops: List<Size> {

@@ -93,6 +93,7 @@ fn Model.check_flaw(self, rounds: Rounds, flaw: Flaw<Int>) {
     :repeated(node) => expect listed.count(other => other == node) > 1
     :omitted(node) => expect @differing().has(node) and not listed.has(node)
     :loops(state) => @check_loop(rounds, state)
+    :strands(_) => panic("with one destination, no node is ever absent")
   }
 }
 
@@ -273,6 +274,7 @@ fn port_flaw(flaw: Flaw<Int>) -> Flaw<Port> {
       landed: state.landed.map(port_of),
       cycle: state.cycle.map(port_of),
     })
+    :strands(_) => panic("with one destination, no node is ever absent")
   }
 }
 
