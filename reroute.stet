@@ -13,6 +13,7 @@ import ./core/names {
 import ./core/planner { every_round_is_full, every_round_is_in_order }
 import ./core/rollout { Graphs, changes_each_once, every_round_is_safe }
 import ./core/routes { has_no_repeats }
+import ./core/tables { list_mentioned, number_table }
 
 // Callers' types are declared in parts of this module, and not given aliases here, because `catch`
 // can't name a generic type by an alias.
@@ -23,7 +24,8 @@ pub type Migration<Node: Key + Copy + Owned> {
   internal readonly nodes: Set<Node>,
   internal readonly graphs: Graphs,
 }
-  claim @nodes.size == @graphs.node_count() + 1
+  // The destination's number has a name only if `new` made the migration.
+  claim @graphs.node_count() <= @nodes.size <= @graphs.node_count() + 1
 
 spec fn Migration.numbered(self, rounds: [List<Node>]) -> [List<Size>] {
   rounds.map(round => numbers_of(@nodes, round))
@@ -73,8 +75,22 @@ pub fn Migration.new(
   Migration { nodes, graphs }
 }
 
-// Returns the nodes to switch to their new hops, round by round. A round's changes may land in any
-// order, but all of them have to land before the next round starts.
+// In each graph a node is one of its destinations, or forwards to its hop, or else is absent. This
+// fails unless, in each of them, every node that's present reaches a destination and stays there.
+pub fn Migration.of_tables(
+  old_destinations: [Node],
+  old_hops: Map<Node, Node>,
+  new_destinations: [Node],
+  new_hops: Map<Node, Node>,
+) -> Migration<Node> fails BadGraph<Node> {
+  nodes = list_mentioned(old_destinations, old_hops, new_destinations, new_hops)
+  old_numbers = number_table(nodes, old_destinations, old_hops, :old_graph)
+  new_numbers = number_table(nodes, new_destinations, new_hops, :new_graph)
+  Migration { nodes, graphs: Graphs(old_numbers, new_numbers) }
+}
+
+// Returns the nodes to change to what the new graph says, round by round. A round's changes may
+// land in any order, but all of them have to land before the next round starts.
 pub fn Migration.plan(self) -> List<List<Node>> {
   claim every_round_is_safe(@graphs, @numbered(result))
   claim changes_each_once(@graphs, @numbered(result))

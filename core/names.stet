@@ -78,6 +78,7 @@ pub spec fn has_defect<Node: Key + Copy + Owned>(
     :cycle(cycle) => is_named_cycle(destination, hops, cycle)
     :destination_forwards(node) =>
       node != destination and hops.get(destination) is some(hop) and hop == node
+    :listed_destination_forwards(_, _) => false  // Only whole tables have this.
   }
 }
 

@@ -14,3 +14,15 @@ pub fn hops(text: Str) -> Map<Text, Text> {
 pub fn migration(old_hops: Str, new_hops: Str) -> Migration<Text> {
   Migration<Text>("gw", hops(old_hops), hops(new_hops))
 }
+
+// Reads two graphs such as "p q | a>p b>q", which have their destinations before the bar.
+pub fn tables(old_graph: Str, new_graph: Str) -> Migration<Text> {
+  (old_destinations, old_hops) = read_table(old_graph)
+  (new_destinations, new_hops) = read_table(new_graph)
+  Migration<Text>.of_tables(old_destinations, old_hops, new_destinations, new_hops)
+}
+
+fn read_table(text: Str) -> (List<Text>, Map<Text, Text>) {
+  (destinations, rest) = text.cut('|')
+  (destinations.words().map(word => "{word}"), hops(rest else panic("a test's table has a |")))
+}
