@@ -1,13 +1,38 @@
 // Holds the package to the spec's own words, by trying every subset of every round. The model uses
 // none of the package's code.
 import random
-import reroute { Flaw, Loop, Migration }
+import reroute { BadGraph, Flaw, Loop, Migration, Stranding }
 
 const destination = 0
 
 type Hops = Map<Int, Int>
 type Rounds = List<List<Int>>
-data Model { old_hops: Hops, new_hops: Hops }
+data Table { destinations: List<Int>, hops: Hops }
+
+// A node with no entry is absent, and `order` has every name that isn't unknown.
+data Model { old_hops: Hops, new_hops: Hops, order: List<Int>, migration: Migration<Int> }
+
+fn Model.new(old_hops: Hops, new_hops: Hops) -> Model {
+  migration = Migration(destination, old_hops, new_hops)
+  Model { old_hops, new_hops, order: old_hops.keys() + [destination], migration }
+}
+
+fn Model.of_tables(before: Table, after: Table) -> Model {
+  var order = List<Int>()
+  for node in before.hops.keys() + before.destinations + after.hops.keys() + after.destinations {
+    order.push_unique(node)
+  }
+
+  migration = Migration.of_tables(before.destinations, before.hops, after.destinations, after.hops)
+  Model { old_hops: before.entries(), new_hops: after.entries(), order, migration }
+}
+
+// No table has a node 0, so an entry with that hop can mean that its node is a destination.
+fn Table.entries(self) -> Hops {
+  var entries = copy @hops
+  for node in @destinations { entries[node] = destination }
+  entries
+}
 
 fn reaches_destination(hops: Hops, start: Int) -> Bool {
   var node = start
@@ -21,20 +46,35 @@ fn reaches_destination(hops: Hops, start: Int) -> Bool {
 
 fn is_sound(hops: Hops) -> Bool { hops.all((node, _) => reaches_destination(hops, node)) }
 
-// These are in the old map's order.
 fn Model.differing(self) -> List<Int> {
-  @old_hops.keys().filter(node => @old_hops[node] != @new_hops[node])
+  @order.filter(node => @old_hops.get(node) != @new_hops.get(node))
 }
 
 fn Model.state_after(self, landed: [Int]) -> Hops {
   var hops = copy @old_hops
-  for node in landed { hops[node] = @new_hops[node] }
+  for node in landed {
+    if @new_hops.get(node) is some(hop) { hops[node] = hop } else { _ = hops.swap_remove(node) }
+  }
+
   hops
 }
 
 fn Model.survives_any_subset(self, landed: [Int], round: [Int]) -> Bool {
   first = round.first() else return is_sound(@state_after(landed))
   @survives_any_subset(landed, round[1..]) and @survives_any_subset(landed + [first], round[1..])
+}
+
+fn Model.strands_in_some_subset(self, landed: [Int], round: [Int]) -> Bool {
+  first = round.first() else return @first_stranded(@state_after(landed)) is not none
+  @strands_in_some_subset(landed, round[1..])
+    or @strands_in_some_subset(landed + [first], round[1..])
+}
+
+// The first node that forwards to an absent one.
+fn Model.first_stranded(self, hops: Hops) -> Int? {
+  @order.first_where(
+    node => hops.get(node) is some(hop) and hop != destination and not hops.has(hop)
+  )
 }
 
 fn flatten(rounds: [List<Int>]) -> List<Int> { rounds.flat_map(round => round) }
@@ -48,7 +88,7 @@ fn Model.accepts(self, rounds: Rounds) -> Bool {
   true
 }
 
-// Each round takes the changes that fit, in the old map's order.
+// Each round takes the changes that fit, in order.
 fn Model.plan(self) -> Rounds {
   var rounds = Rounds()
   loop {
@@ -64,10 +104,9 @@ fn Model.plan(self) -> Rounds {
 }
 
 fn Model.check_plan(self) {
-  migration = Migration(destination, @old_hops, @new_hops)
-  rounds = migration.plan()
+  rounds = @migration.plan()
   expect rounds == @plan()
-  expect @accepts(rounds) and migration.audit(rounds) is none
+  expect @accepts(rounds) and @migration.audit(rounds) is none
   for index, round in rounds {
     expect not round.is_empty()
     for postponed in flatten(rounds[index + 1..]) {
@@ -77,7 +116,7 @@ fn Model.check_plan(self) {
 }
 
 fn Model.check_audit(self, rounds: Rounds) {
-  verdict = Migration(destination, @old_hops, @new_hops).audit(rounds)
+  verdict = @migration.audit(rounds)
   expect (verdict is none) == @accepts(rounds)
   if verdict is some(flaw) {
     @check_flaw(rounds, flaw)
@@ -88,13 +127,19 @@ fn Model.check_audit(self, rounds: Rounds) {
 fn Model.check_flaw(self, rounds: Rounds, flaw: Flaw<Int>) {
   listed = flatten(rounds)
   match flaw {
-    :unknown(node) => expect listed.has(node) and not @old_hops.has(node) and node != destination
+    :unknown(node) => expect listed.has(node) and not @order.has(node)
     :unchanged(node) => expect listed.has(node) and not @differing().has(node)
     :repeated(node) => expect listed.count(other => other == node) > 1
     :omitted(node) => expect @differing().has(node) and not listed.has(node)
     :loops(state) => @check_loop(rounds, state)
-    :strands(_) => panic("with one destination, no node is ever absent")
+    :strands(state) => @check_stranding(rounds, state)
   }
+}
+
+fn Model.check_stranding(self, rounds: Rounds, state: Stranding<Int>) {
+  expect rounds[state.round_index].has(state.entry)
+  hops = @state_after(flatten(rounds[..state.round_index]) + [state.entry])
+  expect @first_stranded(hops) == state.sender and hops[state.sender] == state.absent
 }
 
 fn Model.check_loop(self, rounds: Rounds, state: Loop<Int>) {
@@ -120,7 +165,7 @@ fn Model.check_loop(self, rounds: Rounds, state: Loop<Int>) {
 // The first unknown name is reported, or else the first wrong entry, or else the first omission.
 fn Model.check_is_first(self, rounds: Rounds, flaw: Flaw<Int>) {
   listed = flatten(rounds)
-  if listed.first_where(node => node != destination and not @old_hops.has(node)) is some(node) {
+  if listed.first_where(node => not @order.has(node)) is some(node) {
     expect flaw == :unknown(node)
   } else if @first_wrong_entry(rounds) is some((index, at)) {
     node = rounds[index][at]
@@ -128,6 +173,8 @@ fn Model.check_is_first(self, rounds: Rounds, flaw: Flaw<Int>) {
       expect flaw == :unchanged(node)
     } else if flatten(rounds[..index]).has(node) or rounds[index][..at].has(node) {
       expect flaw == :repeated(node)
+    } else if @strands_in_some_subset(flatten(rounds[..index]), rounds[index][..at + 1]) {
+      expect flaw is :strands(state) and state.round_index == index and state.entry == node
     } else {
       expect flaw is :loops(state)
         and state.round_index == index
@@ -163,7 +210,7 @@ fn all_maps(size: Int, base: Int) -> List<Hops> {
 
 fn all_models(size: Int) -> List<Model> {
   graphs = all_maps(size, size + 1).filter(is_sound)
-  graphs.flat_map(old_hops => graphs.map(new_hops => Model { old_hops, new_hops }))
+  graphs.flat_map(old_hops => graphs.map(new_hops => Model(old_hops, new_hops)))
 }
 
 // Each node forwards to one of the last few that were added, so a short reach makes long routes.
@@ -178,7 +225,7 @@ fn random_graph(edit rng: random.Rng, size: Int) -> Hops {
 
 fn random_model(edit rng: random.Rng) -> Model {
   size = 5 + rng.below(5)
-  Model { old_hops: random_graph(edit rng, size), new_hops: random_graph(edit rng, size) }
+  Model(random_graph(edit rng, size), random_graph(edit rng, size))
 }
 
 // A sound plan with a few slips in it, so that flaws compete, and some come late.
@@ -188,7 +235,7 @@ fn spoiled_plan(edit rng: random.Rng, model: Model) -> Rounds {
   for _ in 0..rng.below(5) {
     at = rng.below(rounds.size)
     match rng.below(4) {
-      0 => rounds[at].push(rng.below(model.old_hops.size + 3))
+      0 => rounds[at].push(rng.below(model.order.size + 2))
       1 => _ = rounds[at].pop()
       else => if at > 0 {
         hurried = rounds.remove(at)
@@ -274,7 +321,12 @@ fn port_flaw(flaw: Flaw<Int>) -> Flaw<Port> {
       landed: state.landed.map(port_of),
       cycle: state.cycle.map(port_of),
     })
-    :strands(_) => panic("with one destination, no node is ever absent")
+    :strands(state) => :strands(Stranding<Port> {
+      round_index: state.round_index,
+      entry: port_of(state.entry),
+      sender: port_of(state.sender),
+      absent: port_of(state.absent),
+    })
   }
 }
 
@@ -311,6 +363,108 @@ test "graphs are refused exactly when some node wouldn't reach the destination a
         _ = Migration(destination, old_hops, new_hops)
       } else {
         expect Migration(destination, old_hops, new_hops) fails _
+      }
+    }
+  }
+}
+
+fn table_of(entries: Hops) -> Table {
+  Table {
+    destinations: entries.filter((_, hop) => hop == destination).keys(),
+    hops: entries.filter((_, hop) => hop != destination),
+  }
+}
+
+// Each of the nodes is a destination, forwards to another or is absent.
+fn all_table_models(size: Int) -> List<Model> {
+  graphs = all_maps(size, size + 2).map(hops => hops.filter((_, hop) => hop <= size))
+  tables = graphs.filter(is_sound).map(table_of)
+  tables.flat_map(before => tables.map(after => Model.of_tables(before, after)))
+}
+
+// Some nodes are absent, and some destinations point at themselves or are listed twice.
+fn random_table(edit rng: random.Rng, size: Int) -> Table {
+  var names = List.filled_by(size, at => at + 1), table = Table { destinations: [], hops: Hops() }
+  rng.shuffle(edit names)
+  for node, hop in random_graph(edit rng, size - rng.below(size / 2 + 1)) {
+    name = names[node - 1]
+    if hop != destination and rng.below(8) > 0 {
+      table.hops[name] = names[hop - 1]
+    } else {
+      for _ in 0..=rng.below(2) { table.destinations.insert(0, name) }
+      if rng.below(2) == 0 { table.hops[name] = name }
+    }
+  }
+
+  table
+}
+
+fn random_tables(edit rng: random.Rng) -> (Table, Table) {
+  size = 5 + rng.below(5)
+  (random_table(edit rng, size), random_table(edit rng, size))
+}
+
+test "the plan is right for every pair of tables of up to four nodes" {
+  set_time_limit(120s)
+  models = all_table_models(4)
+  expect models.size == 212 * 212
+  for model in models { model.check_plan() }
+}
+
+test "the audit is right however three nodes of two tables are put in rounds or left out" {
+  set_time_limit(120s)
+  for model in all_table_models(3) {
+    for turns in all_maps(3, 4) {
+      model.check_audit(List.filled_by(3, index => turns.filter((_, turn) => turn == index).keys()))
+    }
+  }
+}
+
+test "the plan and the audit are right for larger random tables" (seed: u64) {
+  var rng = random.new(seed)
+  (before, after) = random_tables(edit rng)
+  model = Model.of_tables(before, after)
+  model.check_plan()
+  for _ in 0..20 { model.check_audit(spoiled_plan(edit rng, model)) }
+}
+
+test "tables of records get the same plans and verdicts as numbers" (seed: u64) {
+  var rng = random.new(seed)
+  (before, after) = random_tables(edit rng)
+  model = Model.of_tables(before, after)
+  ports = Migration.of_tables(
+    before.destinations.map(port_of),
+    port_hops(before.hops),
+    after.destinations.map(port_of),
+    port_hops(after.hops),
+  )
+  expect ports.plan() == port_rounds(model.plan())
+  for _ in 0..10 {
+    rounds = spoiled_plan(edit rng, model)
+    expect ports.audit(port_rounds(rounds)) == model.migration.audit(rounds).map(port_flaw)
+  }
+}
+
+// Each of two nodes may be a destination, and points at a node or a stranger, or has no entry.
+fn untidy_tables() -> List<Table> {
+  lists: Rounds = [[], [1], [2], [2, 1]]
+  graphs = all_maps(2, 4).map(hops => hops.filter((_, hop) => hop > 0))
+  lists.flat_map(destinations => graphs.map(hops => Table { destinations, hops }))
+}
+
+fn Table.is_usable(self) -> Bool {
+  @destinations.all(node => (@hops.get(node) else node) == node) and is_sound(@entries())
+}
+
+test "tables are refused exactly when some node wouldn't reach a destination and stay there" {
+  for before in untidy_tables() {
+    for after in untidy_tables() {
+      if not before.is_usable() {
+        expect Model.of_tables(before, after) fails BadGraph { side: :old_graph, .. }
+      } else if not after.is_usable() {
+        expect Model.of_tables(before, after) fails BadGraph { side: :new_graph, .. }
+      } else {
+        Model.of_tables(before, after).check_plan()
       }
     }
   }
