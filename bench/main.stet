@@ -10,6 +10,8 @@ type Shape =
   | chains    // Two unrelated random chains.
   | reversal  // A chain that turns around, which takes a round for each node.
   | hub       // A chain whose far half turns around, while the near half waits to send through it.
+  | site      // Whole tables, in which every page is renamed, and a third of the old nodes leave.
+  | relays    // Whole tables, in which all of a random tree leaves, and another joins.
 
 type Hops = Map<Int, Int>
 
@@ -27,6 +29,8 @@ fn make_graph(edit rng: random.Rng, shape: Shape, size: Int, is_new: Bool) -> Ho
     :sections => if is_new {
       for at in 1..size by section_size { order[at..min(at + section_size, order.size)].reverse() }
     }
+    :site => return site_routes(size, is_new)
+    :relays => return relay_routes(edit rng, size, is_new)
     :trees | :chains => rng.shuffle(edit order[1..])
     :reversal => if is_new { order[1..].reverse() }
   }
@@ -63,8 +67,30 @@ fn hub_routes(size: Int, is_new: Bool) -> Hops {
   hops
 }
 
+// The nodes come in fours: a page's old name, its new name, and two redirects to it.
+fn site_routes(size: Int, is_new: Bool) -> Hops {
+  var hops = Hops()
+  for page in 0..size by 4 {
+    hops[page] = if is_new { page + 1 } else { page }
+    if is_new { hops[page + 1] = page + 1 } else { hops[page + 2] = page }
+    hops[page + 3] = if is_new { page + 1 } else { page + 2 }
+  }
+
+  hops
+}
+
+fn relay_routes(edit rng: random.Rng, size: Int, is_new: Bool) -> Hops {
+  root = if is_new { size / 2 } else { 0 }
+  var hops = Hops()
+  for at in 0..size / 2 { hops[root + at] = root + rng.below(max(at, 1)) }
+  hops
+}
+
+// In these tables, each destination points at itself.
+fn destinations_of(hops: Hops) -> List<Int> { hops.filter((node, hop) => node == hop).keys() }
+
 fn usage() -> u8 {
-  Log.line("usage: bench grid|swaps|sections|trees|chains|reversal|hub NODES")
+  Log.line("usage: bench grid|swaps|sections|trees|chains|reversal|hub|site|relays NODES")
   2
 }
 
@@ -79,7 +105,12 @@ fn main() -> u8 {
   new_hops = make_graph(edit rng, shape, size, is_new: true)
 
   started = Clock.monotonic()
-  migration = Migration(destination, old_hops, new_hops)
+  migration = if shape is :site | :relays {
+    Migration.of_tables(destinations_of(old_hops), old_hops, destinations_of(new_hops), new_hops)
+  } else {
+    Migration(destination, old_hops, new_hops)
+  }
+
   rounds = migration.plan()
   planned = Clock.monotonic()
   if migration.audit(rounds) is some(flaw) { panic("the plan fails its own audit: {flaw}") }

@@ -96,3 +96,23 @@ test "the new graph's defects go by the nodes' order too" {
   expect refusal(old_graph, "| a>y b>z") == "the new graph has no next hop for z"
   expect refusal(old_graph, "| a>b b>a") == "the new graph has a loop: b -> a -> b"
 }
+
+const site_size = 100_000
+
+fn pages(prefix: Str) -> List<Text> { List.filled_by(site_size, at => "{prefix}{at + 1}") }
+
+// If each node that leaves had to look for its senders, this would take minutes.
+test "a whole site moves in time" {
+  var old_hops = Map<Text, Text>(), new_hops = Map<Text, Text>()
+  for i in 1..=site_size {
+    old_hops["s{i}"] = "p{i}"
+    old_hops["t{i}"] = "s{i}"
+    new_hops["p{i}"] = "q{i}"
+    new_hops["t{i}"] = "q{i}"
+  }
+
+  change = Migration<Text>.of_tables(pages("p"), old_hops, pages("q"), new_hops)
+  rounds = change.plan()
+  expect rounds == [pages("q"), pages("t") + pages("p"), pages("s")]
+  expect change.audit(rounds) is none
+}

@@ -1,0 +1,11 @@
+#!/bin/sh
+# Large tables with short routes have to be made, planned and audited in under 10 seconds. A test's
+# own time limit can't be that short.
+set -eu
+
+scratch=$(mktemp -d)
+trap 'rm -rf "$scratch"' EXIT
+stet build bench/main.stet -o "$scratch/bench"
+
+timeout 10 "$scratch/bench" site 400000 | grep '^3 rounds'
+timeout 10 "$scratch/bench" relays 1000000
