@@ -13,7 +13,10 @@ import ./core/names {
 import ./core/planner { every_round_is_full, every_round_is_in_order }
 import ./core/rollout { Graphs, changes_each_once, every_round_is_safe }
 import ./core/routes { has_no_repeats }
-import ./core/tables { list_mentioned, number_table }
+import ./core/tables {
+  first_mentions, is_present, list_mentioned, number_table, stands_for_table, table_has_defect,
+  table_has_no_defect,
+}
 
 // Callers' types are declared in parts of this module, and not given aliases here, because `catch`
 // can't name a generic type by an alias.
@@ -83,7 +86,42 @@ pub fn Migration.of_tables(
   new_destinations: [Node],
   new_hops: Map<Node, Node>,
 ) -> Migration<Node> fails BadGraph<Node> {
-  nodes = list_mentioned(old_destinations, old_hops, new_destinations, new_hops)
+  claim if succeeds {
+    stands_for_table(result.nodes, result.graphs.old_hops, old_destinations, old_hops)
+      and stands_for_table(result.nodes, result.graphs.new_hops, new_destinations, new_hops)
+  }
+
+  // This is the order that plans and audits go by.
+  claim if succeeds {
+    result.nodes.keys()
+      == first_mentions(old_hops.keys() + old_destinations + new_hops.keys() + new_destinations)
+  }
+
+  claim if succeeds {
+    every node: Node {
+      result.nodes.has(node)
+        == (is_present(old_destinations, old_hops, node)
+          or is_present(new_destinations, new_hops, node))
+    }
+  }
+
+  claim if succeeds {
+    table_has_no_defect(old_destinations, old_hops)
+      and table_has_no_defect(new_destinations, new_hops)
+  }
+
+  claim if fails BadGraph { side, defect } {
+    match side {
+      :old_graph => table_has_defect(old_destinations, old_hops, defect)
+      :new_graph => table_has_defect(new_destinations, new_hops, defect)
+        and table_has_no_defect(old_destinations, old_hops)
+    }
+  }
+
+  claim if fails BadGraph { defect: :cycle(cycle), .. } { has_no_repeats(cycle) }
+  claim terminates
+
+  nodes = list_mentioned(old_hops.keys() + old_destinations + new_hops.keys() + new_destinations)
   old_numbers = number_table(nodes, old_destinations, old_hops, :old_graph)
   new_numbers = number_table(nodes, new_destinations, new_hops, :new_graph)
   Migration { nodes, graphs: Graphs(old_numbers, new_numbers) }
@@ -118,6 +156,10 @@ pub fn Migration.audit(self, rounds: [List<Node>]) -> Flaw<Node>? {
 
   // No round before the one that's shown can lose traffic.
   claim if result is some(:loops(state)) {
+    every_round_is_safe(@graphs, @numbered(rounds)[..state.round_index])
+  }
+
+  claim if result is some(:strands(state)) {
     every_round_is_safe(@graphs, @numbered(rounds)[..state.round_index])
   }
 

@@ -1,12 +1,13 @@
 // Checks a plan that someone else wrote.
 import ../reroute { Flaw, Loop, Stranding }
 import ./rollout {
-  Graphs, Stage, can_occur, changes_each_once, every_round_is_safe, is_safe, stages_during,
-  times_changed,
+  Graphs, Stage, can_occur, changes_each_once, every_round_is_safe, is_safe, never_strands,
+  stages_during, times_changed,
 }
 import ./routes { has_no_repeats, is_absent, is_cycle }
 import ./schedule { Schedule }
 import ./search { following, has_no_shortcut, is_loop }
+import ./senders { still_sends, would_strand }
 
 part proofs/auditor
 
@@ -95,7 +96,7 @@ pub spec fn is_sound_so_far(graphs: Graphs, rounds: [List<Size>]) -> Bool {
 }
 
 // Whether the plan is sound up to the entry `rounds[r][at]`, and has the flaw once that's added.
-// A loop's cycle has to end with that entry.
+// A loop's cycle has to end with that entry, which mustn't be able to strand traffic.
 pub spec fn goes_wrong_at(
   graphs: Graphs,
   rounds: [List<Size>],
@@ -107,7 +108,12 @@ pub spec fn goes_wrong_at(
     and 0 <= at < rounds[r].size
     and is_sound_so_far(graphs, rounds[..r] + [rounds[r][..at]])
     and has_flaw(graphs, rounds[..r] + [rounds[r][..at + 1]], flaw)
-    and if flaw is :loops(state) { state.cycle.last() == rounds[r][at] } else { true }
+    and match flaw {
+      :loops(state) => state.cycle.last() == rounds[r][at]
+        and never_strands(graphs, stages_during(graphs, rounds[..r], rounds[r][..at + 1]))
+      :strands(state) => state.round_index == r and state.entry == rounds[r][at]
+      else => true
+    }
 }
 
 // Whether the flaw is that of the first wrong entry, or if there's none, the lowest node left out.
@@ -132,6 +138,10 @@ pub fn audit(graphs: Graphs, rounds: [List<Size>]) -> Flaw<Size>? {
   }
 
   claim if result is some(:loops(state)) {
+    every_round_is_safe(graphs, rounds[..state.round_index])
+  }
+
+  claim if result is some(:strands(state)) {
     every_round_is_safe(graphs, rounds[..state.round_index])
   }
 
@@ -168,6 +178,7 @@ fn replay_round(edit schedule: Schedule, rounds: [List<Size>], round_index: Size
   }
 
   claim if result is some(:loops(state)) { state.round_index == round_index }
+  claim if result is some(:strands(state)) { state.round_index == round_index }
 
   round = rounds[round_index]
   for at, node in round {
@@ -188,7 +199,10 @@ fn replay_round(edit schedule: Schedule, rounds: [List<Size>], round_index: Size
     obstacle = schedule.try_add(node)
     if obstacle is some(:strands) {
       (sender, absent) = find_dead_end(schedule.graphs, schedule.stages, node)
-      return :strands(Stranding { round_index, entry: node, sender, absent })
+      state = Stranding { round_index, entry: node, sender, absent }
+      proof dead_end_is_shown(schedule.graphs, rounds, at, state)
+      prove goes_wrong_at(schedule.graphs, rounds, round_index, at, :strands(state))
+      return :strands(state)
     }
 
     if obstacle is some(:loops(cycle)) {
@@ -201,6 +215,8 @@ fn replay_round(edit schedule: Schedule, rounds: [List<Size>], round_index: Size
       proof fewer_changes_are_safe(
         schedule.graphs, schedule.rounds, schedule.open_round, node, cycle, landed,
       )
+      prove stages_during(schedule.graphs, rounds[..round_index], round[..at + 1])
+        == schedule.stages.with_item_at(node, :changing)
       prove (rounds[..round_index] + [round[..at + 1]])[..round_index] == rounds[..round_index]
       prove goes_wrong_at(schedule.graphs, rounds, round_index, at, :loops(Loop {
         round_index,
@@ -217,6 +233,10 @@ fn replay_round(edit schedule: Schedule, rounds: [List<Size>], round_index: Size
 
 // Returns the first node that forwards to an absent one if this change lands first, and its hop.
 fn find_dead_end(graphs: Graphs, stages: [Stage], node: Size) -> (Size, Size) {
+  proved require would_strand(graphs, stages, node) and graphs.differ_at(node)
+  claim is_first_dead_end(graphs, stages, node, result.0, result.1)
+  claim never panics
+
   if not graphs.leaves(node) { return (node, graphs.new_hops[node]) }
   for sender, hop in graphs.old_hops {
     if hop == node and stages[sender] != :changed { return (sender, node) }

@@ -187,7 +187,7 @@ pub fn number_hops<Node: Key + Copy + Owned>(
 
 // A caller's release checks generic code again without its `proved require` lines, and refuses an
 // index that needs one. So this tests the number, though that's proved never to fail.
-fn name_of<Node: Key + Copy + Owned>(nodes: Set<Node>, number: Int) -> read Node {
+pub fn name_of<Node: Key + Copy + Owned>(nodes: Set<Node>, number: Int) -> read Node {
   proved require 0 <= number < nodes.size
   claim result == nodes.key_at(number)
   claim never panics

@@ -3,9 +3,10 @@ import ./rollout {
   Graphs, Stage, can_occur, changes_each_once, every_round_is_safe, is_safe, stages_during,
   times_changed,
 }
-import ./routes { Steps, arrives, arrives_within }
+import ./routes { Steps, arrives, arrives_within, is_absent }
 import ./schedule { Schedule }
 import ./search { is_closed }
+import ./senders { still_sends, would_strand }
 
 part proofs/planner
 

@@ -1,6 +1,6 @@
 // The states between an old graph and a new one, and which of them are safe. Nodes are numbered as
 // in routes.stet.
-import ./routes { all_arrive, is_graph }
+import ./routes { all_arrive, has_no_dead_end, is_absent, is_graph }
 
 // Two graphs with the same numbering, in each of which every node that's present reaches the
 // destination.
@@ -8,12 +8,15 @@ pub type Graphs { pub readonly old_hops: List<Size>, pub readonly new_hops: List
   claim @old_hops.size == @new_hops.size
   claim is_graph(@old_hops) and is_graph(@new_hops)
   claim all_arrive(@old_hops) and all_arrive(@new_hops)
+  claim has_no_dead_end(@old_hops) and has_no_dead_end(@new_hops)
 
 pub fn Graphs.new(take old_hops: List<Size>, take new_hops: List<Size>) -> Graphs {
   proved require old_hops.size == new_hops.size
   proved require is_graph(old_hops) and is_graph(new_hops)
   proved require all_arrive(old_hops) and all_arrive(new_hops)
 
+  proof routes.dead_ends_never_arrive(old_hops)
+  proof routes.dead_ends_never_arrive(new_hops)
   Graphs { old_hops, new_hops }
 }
 
@@ -57,6 +60,13 @@ pub spec fn can_occur(graphs: Graphs, stages: [Stage], hops: [Size]) -> Bool {
 pub spec fn is_safe(graphs: Graphs, stages: [Stage]) -> Bool {
   every hops: List<Size> {
     if can_occur(graphs, stages, hops) { all_arrive(hops) }
+  }
+}
+
+// Whether no node forwards to an absent one, whichever changes have landed.
+pub spec fn never_strands(graphs: Graphs, stages: [Stage]) -> Bool {
+  every hops: List<Size> {
+    if can_occur(graphs, stages, hops) { has_no_dead_end(hops) }
   }
 }
 

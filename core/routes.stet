@@ -62,13 +62,14 @@ pub fn find_cycle(hops: [Size]) -> List<Size>? {
   for start in 0..hops.size {
     // Every walk so far has ended at the destination.
     invariant is_seen.size == hops.size and every n in 0..hops.size {
-      if is_seen[n] or n < start { arrives(hops, n) }
+      if is_seen[n] or (n < start and not is_absent(hops, n)) { arrives(hops, n) }
     }
 
+    if hops[start] > hops.size { continue }
     path.clear()
     var node: Size = start
     while node < hops.size and not is_seen[node] {
-      invariant is_walk(hops, path, node)
+      invariant is_walk(hops, path, node) and node <= hops.size and not is_absent(hops, node)
       invariant has_no_repeats(path) and every n in path { is_seen[n] }
       invariant start == if path.size == 0 { node } else { path[0] }
       invariant every n in 0..hops.size {

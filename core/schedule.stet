@@ -1,11 +1,11 @@
 // A plan that's built one change at a time, and is safe at every point.
 import ./rollout {
-  Graphs, Stage, can_occur, every_round_is_safe, is_safe, stage_during, stages_during,
-  times_changed,
+  Graphs, Stage, can_occur, every_round_is_safe, is_safe, never_strands, stage_during,
+  stages_during, times_changed,
 }
 import ./routes { all_arrive }
 import ./search { Search, has_no_shortcut, is_loop }
-import ./senders { Senders }
+import ./senders { Senders, would_strand }
 
 pub type Schedule {
   pub readonly graphs: Graphs,
@@ -17,7 +17,7 @@ pub type Schedule {
 }
   claim @stages == stages_during(@graphs, @rounds, @open_round)
   claim every_round_is_safe(@graphs, @rounds) and is_safe(@graphs, @stages)
-  claim @search.suits(@graphs)
+  claim @search.suits(@graphs) and @senders.suits(@graphs, @stages)
   // A node that has left the waiting stage is listed once, and no other is listed.
   claim every node in 0..@stages.size {
     times_changed(@rounds, node) + @open_round.count(member => member == node)
@@ -64,16 +64,24 @@ pub fn Schedule.try_add(edit self, node: Size) -> Obstacle? {
     @open_round == old @open_round + [node] and @stages == joined
   }
 
+  claim if result is some(:strands) { would_strand(@graphs, @stages, node) }
   claim if result is some(:loops(cycle)) {
-    is_loop(@graphs, joined, cycle)
+    never_strands(@graphs, joined)
+      and is_loop(@graphs, joined, cycle)
       and cycle.last() == node
       and has_no_shortcut(@graphs, joined, cycle)
   }
 
   claim @graphs == old @graphs and @rounds == old @rounds
 
-  if @senders.could_strand(@graphs, @stages, node) { return :strands }
+  if @senders.could_strand(@graphs, @stages, node) {
+    proof senders.stranding_is_unsafe(@graphs, @stages, node)
+    return :strands
+  }
+
+  proof senders.joins_without_stranding(@graphs, @stages, node)
   if @search.find_loop(@graphs, @stages, node) is some(cycle) { return :loops(cycle) }
+  proof senders.joining_keeps_senders(@senders, @graphs, @stages, node)
   @stages[node] = :changing
   @open_round.push(node)
   none
@@ -93,8 +101,11 @@ pub fn Schedule.end_round(edit self) {
       @stages[n] == if @open_round[..at].has(n) { :changed } else { during[n] }
     }
 
+    invariant @senders.suits(@graphs, @stages)
+
+    prove not @open_round[..at].has(node)
+    @senders.land(@graphs, @stages, node)
     @stages[node] = :changed
-    @senders.land(@graphs, node)
   }
 
   prove every hops: List<Size> {

@@ -4,8 +4,8 @@
 // of the possible steps has a cycle. If that union has none yet, a node's new hop adds one exactly
 // when it leads back to the node.
 import graph
-import ./rollout { Graphs, Stage, can_occur, is_safe, may_step }
-import ./routes { Steps, all_arrive, arrives, arrives_within, is_cycle }
+import ./rollout { Graphs, Stage, can_occur, is_safe, may_step, never_strands }
+import ./routes { Steps, all_arrive, arrives, arrives_within, has_no_dead_end, is_absent, is_cycle }
 
 part proofs/search
 
@@ -91,6 +91,8 @@ pub fn Search.find_loop(edit self, graphs: Graphs, stages: [Stage], node: Size) 
   proved require @suits(graphs) and stages.size == graphs.node_count()
   proved require node < stages.size and stages[node] == :waiting and is_safe(graphs, stages)
   spec joined = stages.with_item_at(node, :changing)
+
+  proved require never_strands(graphs, joined)
 
   claim (result is none) == is_safe(graphs, joined)
   claim if result is some(cycle) { is_loop(graphs, joined, cycle) and cycle.last() == node }

@@ -127,6 +127,62 @@ proof fn fewer_changes_are_safe(
   }
 }
 
+spec fn is_first_dead_end(
+  graphs: Graphs,
+  stages: [Stage],
+  node: Size,
+  sender: Size,
+  absent: Size,
+) -> Bool {
+  if is_absent(graphs.new_hops, node) {
+    absent == node
+      and still_sends(graphs, stages, sender, node)
+      and every lower in 0..sender { not still_sends(graphs, stages, lower, node) }
+  } else {
+    sender == node and graphs.new_hops.get(node) == absent
+  }
+}
+
+proof fn dead_end_is_shown(graphs: Graphs, rounds: [List<Size>], at: Size, state: Stranding<Size>) {
+  require state.round_index < rounds.size
+
+  spec earlier = rounds[..state.round_index]
+  spec round = rounds[state.round_index]
+
+  require at < round.size, round[at] == state.entry
+
+  spec stages = stages_during(graphs, earlier, round[..at])
+
+  require is_safe(graphs, stages), would_strand(graphs, stages, state.entry)
+  require stages[state.entry] == :waiting
+  require is_first_dead_end(graphs, stages, state.entry, state.sender, state.absent)
+
+  claim shows_stranding(graphs, rounds, state)
+  claim shows_stranding(graphs, earlier + [round[..at + 1]], state)
+
+  // Without the entry there's no dead end, so any that there is starts or ends with it.
+  unlanded = hops_after(graphs, earlier, [])
+  prove can_occur(graphs, stages, unlanded)
+  routes.dead_ends_never_arrive(unlanded)
+  hops = hops_after(graphs, earlier, [state.entry])
+  prove hops == unlanded.with_item_at(state.entry, graphs.new_hops[state.entry])
+  routes.is_not_its_own_hop(graphs.old_hops, state.entry)
+  routes.is_not_its_own_hop(graphs.new_hops, state.entry)
+  prove state.sender < hops.size and state.absent < hops.size
+  prove unlanded[state.entry] == graphs.old_hops[state.entry]
+  if is_absent(graphs.new_hops, state.entry) {
+    prove stages[state.sender] != :changed and unlanded[state.sender] == state.entry
+    prove state.sender != state.entry
+  } else {
+    prove stages[state.absent] != :changed and is_absent(unlanded, state.absent)
+    prove state.absent != state.entry
+  }
+
+  prove hops[state.sender] == state.absent and is_absent(hops, state.absent)
+  prove every lower in 0..state.sender { not is_absent(hops, hops[lower]) }
+  prove (earlier + [round[..at + 1]])[..state.round_index] == earlier
+}
+
 proof fn flaw_breaks_a_rule(graphs: Graphs, rounds: [List<Size>], flaw: Flaw<Size>) {
   require has_flaw(graphs, rounds, flaw)
   claim not (changes_each_once(graphs, rounds) and every_round_is_safe(graphs, rounds))
@@ -137,6 +193,13 @@ proof fn flaw_breaks_a_rule(graphs: Graphs, rounds: [List<Size>], flaw: Flaw<Siz
     hops = hops_after(graphs, earlier, state.landed)
     routes.cycle_never_arrives(hops, state.cycle)
     prove can_occur(graphs, stages, hops)
+  }
+
+  if flaw is :strands(state) {
+    earlier = rounds[..state.round_index]
+    hops = hops_after(graphs, earlier, [state.entry])
+    routes.dead_ends_never_arrive(hops)
+    prove can_occur(graphs, stages_during(graphs, earlier, rounds[state.round_index]), hops)
   }
 }
 

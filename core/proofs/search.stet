@@ -21,10 +21,10 @@ spec fn hop_along(graphs: Graphs, stages: [Stage], cycle: [Size], node: Int) -> 
   if stages[node] == :changed { graphs.new_hops[node] } else { graphs.old_hops[node] }
 }
 
-// Whether no possible step leaves the region, which has a flag for each node and the destination.
+// Whether no possible step leaves the region, which has a flag for each number that a hop can be.
 pub spec fn is_closed(graphs: Graphs, stages: [Stage], region: [Bool]) -> Bool {
   stages.size == graphs.node_count()
-    and region.size == stages.size + 1
+    and region.size == stages.size + 2
     and every node in 0..stages.size {
       if region[node] {
         (stages[node] == :changed or region[graphs.old_hops[node]])
@@ -38,6 +38,7 @@ pub proof fn joins_safely(graphs: Graphs, stages: [Stage], node: Size, region: [
   require is_safe(graphs, stages), is_closed(graphs, stages, region)
   require node < stages.size, stages[node] == :waiting
   require region[graphs.new_hops[node]], not region[node]
+  require never_strands(graphs, stages.with_item_at(node, :changing))
   claim is_safe(graphs, stages.with_item_at(node, :changing))
 
   prove every hops: List<Size> {
@@ -56,24 +57,31 @@ spec fn differ_only_at(a: [Size], b: [Size], moved: Int) -> Bool {
 }
 
 spec fn stays_inside(hops: [Size], region: [Bool]) -> Bool {
-  region.size == hops.size + 1 and every node in 0..hops.size {
-    hops[node] <= hops.size and (not region[node] or region[hops[node]])
+  region.size == hops.size + 2 and every node in 0..hops.size {
+    hops[node] <= hops.size + 1 and (not region[node] or region[hops[node]])
   }
 }
 
 proof fn redirect_arrives(a: [Size], b: [Size], moved: Int, region: [Bool]) {
   require differ_only_at(a, b, moved), all_arrive(a), stays_inside(a, region)
-  require b[moved] <= b.size, region[b[moved]], not region[moved]
+  require b[moved] <= b.size + 1, region[b[moved]], not region[moved], has_no_dead_end(b)
   claim all_arrive(b)
 
-  prove every steps: Steps {
-    if arrives_within(a, b[moved], steps.count) { arrives(b, b[moved]) }
-  } by {
-    arrives_inside(a, b, moved, region, b[moved], steps.count)
+  if not is_absent(b, moved) {
+    prove every steps: Steps {
+      if arrives_within(a, b[moved], steps.count) { arrives(b, b[moved]) }
+    } by {
+      arrives_inside(a, b, moved, region, b[moved], steps.count)
+    }
+
+    prove b[moved] == b.size or arrives(a, b[moved])
+    prove arrives_within(a, a.size, Steps { count: 0 }.count)
+    routes.arrives_by_next_hop(b, moved)
   }
 
-  routes.arrives_by_next_hop(b, moved)
-  prove every node in 0..b.size { arrives(b, node) } by {
+  prove every node in 0..b.size {
+    if not is_absent(b, node) { arrives(b, node) }
+  } by {
     prove every steps: Steps {
       if arrives_within(a, node, steps.count) { arrives(b, node) }
     } by {
@@ -97,7 +105,8 @@ proof fn arrives_inside(a: [Size], b: [Size], moved: Int, region: [Bool], node: 
 
 // Other traffic goes as it did, until it arrives or meets the node that moved.
 proof fn arrives_through(a: [Size], b: [Size], moved: Int, node: Int, steps: Int) {
-  require differ_only_at(a, b, moved), arrives(b, moved), arrives_within(a, node, steps)
+  require differ_only_at(a, b, moved), is_absent(b, moved) or arrives(b, moved)
+  require has_no_dead_end(b), not is_absent(b, node), arrives_within(a, node, steps)
   claim arrives(b, node)
   decreases max(steps, 0)
 
@@ -117,7 +126,7 @@ spec fn Search.ruled_out(self, path: [Size], floor: u32) -> [Bool] {
 // Whether each old hop that the path could have taken, and didn't, is in the region.
 spec fn skips_only(graphs: Graphs, stages: [Stage], path: [Size], region: [Bool]) -> Bool {
   stages.size == graphs.node_count()
-    and region.size == stages.size + 1
+    and region.size == stages.size + 2
     and every i in 1..path.size {
       path[i - 1] < stages.size
         and (stages[path[i - 1]] == :changed
@@ -148,6 +157,8 @@ proof fn path_has_no_shortcut(graphs: Graphs, stages: [Stage], path: [Size], reg
   require path[0] == graphs.new_hops[node], region.size <= Size.max_items()
 
   spec joined = stages.with_item_at(node, :changing)
+
+  require never_strands(graphs, joined)
 
   claim has_no_shortcut(graphs, joined, path)
 
@@ -188,6 +199,7 @@ proof fn detour_arrives(a: [Size], b: [Size], moved: Int, walk: [Size], region: 
   require walk.size > 0, every node in walk { node < a.size and node != moved }
   require every i in 1..walk.size { a[walk[i - 1]] == walk[i] }
   require b[moved] == walk[0], region[a[walk[walk.size - 1]]], region.size <= Size.max_items()
+  require has_no_dead_end(b)
 
   claim all_arrive(b)
 
