@@ -1,11 +1,15 @@
 // Rules that take several of the package's calls. Generic code is proved only for the types that
 // it's given, so this file also has every claim proved for each kind of node in README.md.
+import ./core/auditor
 import ./core/names { number_of, numbers_of, stands_for }
-import ./core/rollout { Graphs, can_occur, every_round_is_safe, stages_during, times_changed }
+import ./core/rollout {
+  Graphs, can_occur, changes_each_once, every_round_is_safe, stages_during, times_changed,
+}
 import ./core/routes { Steps, arrives_within }
-import ./reroute { Migration }
+import ./core/tables { stands_for_table }
+import ./reroute { Flaw, Migration, Stranding }
 
-part core/proofs/proved
+part core/proofs/proved, core/proofs/proved_tables
 
 pub data Port { device: Text, slot: Int }
 
@@ -112,4 +116,156 @@ spec fn reaches_within<Node: Key + Copy + Owned>(
     or (steps > 0
       and hops.get(node) is some(hop)
       and reaches_within(destination, hops, hop, steps - 1))
+}
+
+pub data Table<Node: Key + Copy + Owned> { destinations: List<Node>, hops: Map<Node, Node> }
+
+pub fn holds_for_int_tables(before: Table<Int>, after: Table<Int>, rounds: [List<Int>]) -> Bool {
+  _ = table_plan_is_harmless(before, after)
+  table_audit_is_right(before, after, rounds) is none
+}
+
+pub fn holds_for_text_tables(
+  before: Table<Text>,
+  after: Table<Text>,
+  rounds: [List<Text>],
+) -> Bool {
+  _ = table_plan_is_harmless(before, after)
+  table_audit_is_right(before, after, rounds) is none
+}
+
+pub fn holds_for_record_tables(
+  before: Table<Port>,
+  after: Table<Port>,
+  rounds: [List<Port>],
+) -> Bool {
+  _ = table_plan_is_harmless(before, after)
+  table_audit_is_right(before, after, rounds) is none
+}
+
+// The harm that must never happen to whole tables, again in the caller's own names.
+fn table_plan_is_harmless<Node: Key + Copy + Owned>(
+  before: Table<Node>,
+  after: Table<Node>,
+) -> List<List<Node>> {
+  claim if succeeds { is_harmless(before, after, result) }
+
+  migration =
+    Migration<Node>.of_tables(before.destinations, before.hops, after.destinations, after.hops)
+  rounds = migration.plan()
+  proof sound_plan_is_harmless(migration.nodes, migration.graphs, before, after, rounds)
+  rounds
+}
+
+// A plan that passes does no harm, and a stranding that's shown is real.
+fn table_audit_is_right<Node: Key + Copy + Owned>(
+  before: Table<Node>,
+  after: Table<Node>,
+  rounds: [List<Node>],
+) -> Flaw<Node>? {
+  claim if succeeds and result is none { is_harmless(before, after, rounds) }
+  claim if succeeds and result is some(:strands(state)) { can_happen(before, after, rounds, state) }
+
+  migration =
+    Migration<Node>.of_tables(before.destinations, before.hops, after.destinations, after.hops)
+  verdict = migration.audit(rounds)
+  if verdict is none {
+    proof sound_plan_is_harmless(migration.nodes, migration.graphs, before, after, rounds)
+  }
+
+  if verdict is some(:strands(state)) {
+    proof stranding_by_name(migration.nodes, migration.graphs, before, after, rounds, state)
+  }
+
+  verdict
+}
+
+type Role<Node: Owned> = destination | forwards(Node) | absent
+
+spec fn role_in<Node: Key + Copy + Owned>(table: Table<Node>, node: Node) -> Role<Node> {
+  if table.destinations.has(node) { return :destination }
+  if table.hops.get(node) is some(hop) { :forwards(hop) } else { :absent }
+}
+
+// Whether the plan changes just the nodes that differ, once each, and never loses traffic.
+spec fn is_harmless<Node: Key + Copy + Owned>(
+  before: Table<Node>,
+  after: Table<Node>,
+  rounds: [List<Node>],
+) -> Bool {
+  (every node: Node {
+    rounds.sum(round => round.count(entry => entry == node))
+      == if role_in(before, node) == role_in(after, node) { 0 } else { 1 }
+  })
+    and every r in 0..rounds.size {
+      every table: Table<Node> {
+        if is_partial_table(before, after, rounds[..r], rounds[r], table) { delivers_all(table) }
+      }
+    }
+}
+
+// Whether this is the table once the earlier rounds have landed, and any part of this one.
+spec fn is_partial_table<Node: Key + Copy + Owned>(
+  before: Table<Node>,
+  after: Table<Node>,
+  earlier: [List<Node>],
+  round: [Node],
+  table: Table<Node>,
+) -> Bool {
+  every node: Node {
+    if earlier.any(landed => landed.has(node)) {
+      role_in(table, node) == role_in(after, node)
+    } else {
+      role_in(table, node) == role_in(before, node)
+        or (round.has(node) and role_in(table, node) == role_in(after, node))
+    }
+  }
+}
+
+// Traffic that's sent to an absent node is never delivered, so this rules that out too.
+spec fn delivers_all<Node: Key + Copy + Owned>(table: Table<Node>) -> Bool {
+  every node: Node { role_in(table, node) is :absent or delivers(table, node) }
+}
+
+spec fn delivers<Node: Key + Copy + Owned>(table: Table<Node>, node: Node) -> Bool {
+  any steps: Steps { delivers_within(table, node, steps.count) }
+}
+
+spec fn delivers_within<Node: Key + Copy + Owned>(
+  table: Table<Node>,
+  node: Node,
+  steps: Int,
+) -> Bool {
+  decreases max(steps, 0)
+
+  match role_in(table, node) {
+    :destination => true
+    :forwards(hop) => steps > 0 and delivers_within(table, hop, steps - 1)
+    :absent => false
+  }
+}
+
+spec fn can_happen<Node: Key + Copy + Owned>(
+  before: Table<Node>,
+  after: Table<Node>,
+  rounds: [List<Node>],
+  state: Stranding<Node>,
+) -> Bool {
+  if state.round_index >= rounds.size { return false }
+  earlier = rounds[..state.round_index]
+  rounds[state.round_index].has(state.entry)
+    and role_after(before, after, earlier, state.entry, state.sender) == :forwards(state.absent)
+    and role_after(before, after, earlier, state.entry, state.absent) is :absent
+}
+
+// What a node does once the earlier rounds have landed, and just this entry.
+spec fn role_after<Node: Key + Copy + Owned>(
+  before: Table<Node>,
+  after: Table<Node>,
+  earlier: [List<Node>],
+  entry: Node,
+  node: Node,
+) -> Role<Node> {
+  has_landed = node == entry or earlier.any(landed => landed.has(node))
+  if has_landed { role_in(after, node) } else { role_in(before, node) }
 }

@@ -1,0 +1,203 @@
+part of proved
+
+// What a node with this role has in a graph of numbers.
+spec fn role_number<Node: Key + Copy + Owned>(nodes: Set<Node>, role: Role<Node>) -> Int {
+  match role {
+    :destination => nodes.size
+    :forwards(hop) => if nodes.has(hop) { number_of(nodes, hop) } else { -1 }
+    :absent => nodes.size + 1
+  }
+}
+
+spec fn has_roles<Node: Key + Copy + Owned>(
+  nodes: Set<Node>,
+  numbers: [Size],
+  table: Table<Node>,
+) -> Bool {
+  numbers.size == nodes.size
+    and (every n in 0..nodes.size {
+      numbers[n] == role_number(nodes, role_in(table, nodes.key_at(n)))
+    })
+    and every node: Node { nodes.has(node) or role_in(table, node) is :absent }
+}
+
+proof fn table_has_roles<Node: Key + Copy + Owned>(
+  nodes: Set<Node>,
+  numbers: [Size],
+  table: Table<Node>,
+) {
+  require stands_for_table(nodes, numbers, table.destinations, table.hops)
+  claim has_roles(nodes, numbers, table)
+}
+
+proof fn sound_plan_is_harmless<Node: Key + Copy + Owned>(
+  nodes: Set<Node>,
+  graphs: Graphs,
+  before: Table<Node>,
+  after: Table<Node>,
+  rounds: [List<Node>],
+) {
+  spec numbered = rounds.map(round => numbers_of(nodes, round))
+
+  require stands_for_table(nodes, graphs.old_hops, before.destinations, before.hops)
+  require stands_for_table(nodes, graphs.new_hops, after.destinations, after.hops)
+  require every_round_is_safe(graphs, numbered), changes_each_once(graphs, numbered)
+
+  claim is_harmless(before, after, rounds)
+
+  table_has_roles(nodes, graphs.old_hops, before)
+  table_has_roles(nodes, graphs.new_hops, after)
+  prove every node: Node {
+    rounds.sum(round => round.count(entry => entry == node))
+      == if role_in(before, node) == role_in(after, node) { 0 } else { 1 }
+  } by {
+    changes_once_by_name(nodes, graphs, before, after, rounds, node)
+  }
+
+  prove every r in 0..rounds.size {
+    every table: Table<Node> {
+      if is_partial_table(before, after, rounds[..r], rounds[r], table) { delivers_all(table) }
+    }
+  } by {
+    safe_table_delivers(nodes, graphs, before, after, rounds[..r], rounds[r], table)
+  }
+}
+
+proof fn counted_by_name<Node: Key + Copy + Owned>(
+  nodes: Set<Node>,
+  rounds: [List<Node>],
+  node: Node,
+) {
+  require nodes.has(node)
+  claim times_changed(rounds.map(round => numbers_of(nodes, round)), number_of(nodes, node))
+    == rounds.sum(round => round.count(entry => entry == node))
+}
+
+proof fn changes_once_by_name<Node: Key + Copy + Owned>(
+  nodes: Set<Node>,
+  graphs: Graphs,
+  before: Table<Node>,
+  after: Table<Node>,
+  rounds: [List<Node>],
+  node: Node,
+) {
+  require has_roles(nodes, graphs.old_hops, before), has_roles(nodes, graphs.new_hops, after)
+  require changes_each_once(graphs, rounds.map(round => numbers_of(nodes, round)))
+  claim rounds.sum(round => round.count(entry => entry == node))
+    == if role_in(before, node) == role_in(after, node) { 0 } else { 1 }
+
+  if nodes.has(node) {
+    n = number_of(nodes, node)
+    counted_by_name(nodes, rounds, node)
+    prove nodes.key_at(n) == node
+    prove (graphs.old_hops[n] == graphs.new_hops[n])
+      == (role_in(before, node) == role_in(after, node))
+  } else {
+    prove every r in 0..rounds.size { not rounds[r].has(node) } by {
+      prove every number in numbers_of(nodes, rounds[r]) { number < nodes.size }
+    }
+  }
+}
+
+proof fn safe_table_delivers<Node: Key + Copy + Owned>(
+  nodes: Set<Node>,
+  graphs: Graphs,
+  before: Table<Node>,
+  after: Table<Node>,
+  earlier: [List<Node>],
+  round: [Node],
+  table: Table<Node>,
+) {
+  spec numbered = earlier.map(landed => numbers_of(nodes, landed))
+  spec stages = stages_during(graphs, numbered, numbers_of(nodes, round))
+
+  require has_roles(nodes, graphs.old_hops, before), has_roles(nodes, graphs.new_hops, after)
+  require rollout.is_safe(graphs, stages), is_partial_table(before, after, earlier, round, table)
+
+  claim delivers_all(table)
+
+  numbers = range_list(0, nodes.size).map(n => entry_in(nodes, graphs, before, table, n))
+  prove every n in 0..numbers.size { rollout.may_step(graphs, stages, n, numbers[n]) } by {
+    changed_by_name(nodes, earlier, n)
+  }
+
+  prove has_roles(nodes, numbers, table)
+  prove routes.all_arrive(numbers)
+  prove every node: Node { role_in(table, node) is :absent or delivers(table, node) } by {
+    if role_in(table, node) is not :absent {
+      n = number_of(nodes, node)
+      prove n < nodes.size and nodes.key_at(n) == node
+      prove every steps: Steps {
+        if arrives_within(numbers, n, steps.count) { delivers_within(table, node, steps.count) }
+      } by {
+        delivers_by_name(nodes, numbers, table, n, steps.count)
+      }
+
+      prove routes.arrives(numbers, n)
+    }
+  }
+}
+
+// The entry that a node has in a table that's between the two graphs.
+spec fn entry_in<Node: Key + Copy + Owned>(
+  nodes: Set<Node>,
+  graphs: Graphs,
+  before: Table<Node>,
+  table: Table<Node>,
+  n: Int,
+) -> Size {
+  if not (0 <= n < min(nodes.size, graphs.node_count())) { return 0 }
+  is_old = role_in(table, nodes.key_at(n)) == role_in(before, nodes.key_at(n))
+  if is_old { graphs.old_hops[n] } else { graphs.new_hops[n] }
+}
+
+proof fn delivers_by_name<Node: Key + Copy + Owned>(
+  nodes: Set<Node>,
+  numbers: [Size],
+  table: Table<Node>,
+  n: Int,
+  steps: Int,
+) {
+  require has_roles(nodes, numbers, table), 0 <= n < nodes.size, arrives_within(numbers, n, steps)
+  claim delivers_within(table, nodes.key_at(n), steps)
+  decreases max(steps, 0)
+
+  prove arrives_within(numbers, numbers[n], steps - 1)
+
+  if numbers[n] < numbers.size {
+    delivers_by_name(nodes, numbers, table, numbers[n], steps - 1)
+  }
+}
+
+proof fn stranding_by_name<Node: Key + Copy + Owned>(
+  nodes: Set<Node>,
+  graphs: Graphs,
+  before: Table<Node>,
+  after: Table<Node>,
+  rounds: [List<Node>],
+  state: Stranding<Node>,
+) {
+  spec numbered = rounds.map(round => numbers_of(nodes, round))
+
+  require stands_for_table(nodes, graphs.old_hops, before.destinations, before.hops)
+  require stands_for_table(nodes, graphs.new_hops, after.destinations, after.hops)
+  require names.knows_all(nodes, rounds)
+  require auditor.has_flaw(graphs, numbered, names.number_flaw(nodes, :strands(state)))
+
+  claim can_happen(before, after, rounds, state)
+
+  table_has_roles(nodes, graphs.old_hops, before)
+  table_has_roles(nodes, graphs.new_hops, after)
+  earlier = rounds[..state.round_index]
+  sender = number_of(nodes, state.sender)
+  absent = number_of(nodes, state.absent)
+  prove numbered[..state.round_index] == earlier.map(round => numbers_of(nodes, round))
+  prove sender < nodes.size and nodes.key_at(sender) == state.sender
+  prove absent < nodes.size and nodes.key_at(absent) == state.absent
+  changed_by_name(nodes, earlier, sender)
+  changed_by_name(nodes, earlier, absent)
+  prove rounds[state.round_index].has(state.entry)
+  prove role_number(nodes, role_after(before, after, earlier, state.entry, state.sender)) == absent
+  prove role_number(nodes, role_after(before, after, earlier, state.entry, state.absent))
+    == nodes.size + 1
+}
