@@ -26,8 +26,9 @@ round 1 loops if b changes first: a -> b -> a
 
 | Call | What it does |
 |-|-|
-| `Migration(destination, old_hops, new_hops)` | Takes each node's next hop, before and after. A node can be anything that a Map can have as its key, such as a Text, an integer or a record. It fails with a `BadGraph` if either graph loses traffic by itself. |
-| `migration.plan()` | Returns a list of rounds, each a list of the nodes to switch to their new hops. No round has room for another change, but another plan may have fewer rounds. |
+| `Migration(destination, old_hops, new_hops)` | Takes each node's next hop, before and after. A node can be anything that a Map can have as its key, such as a Text, an integer or a record. It fails with a `BadGraph` if either graph loses traffic by itself. Both graphs need the same nodes. |
+| `Migration.of_tables(old_destinations, old_hops, new_destinations, new_hops)` | The same for [whole tables](#whole-tables), which each have their own destinations and nodes. |
+| `migration.plan()` | Returns a list of rounds, each a list of the nodes to change to what the new graph says. No round has room for another change, but another plan may have fewer rounds. |
 | `migration.audit(rounds)` | Returns a `Flaw`, or none if the plan is safe and complete. |
 
 A `Flaw` and a `BadGraph` both print as a sentence, if your nodes can be printed, and you can match on them too.
@@ -35,25 +36,81 @@ A `Flaw` and a `BadGraph` both print as a sentence, if your nodes can be printed
 | Flaw | The plan |
 |-|-|
 | `:loops(state)` | Sends traffic around `state.cycle`, when the earlier rounds and just `state.landed` of `rounds[state.round_index]` have landed |
+| `:strands(state)` | Leaves `state.sender` forwarding to `state.absent`, when the earlier rounds and just `state.entry` of `rounds[state.round_index]` have landed |
 | `:omitted(node)` | Never changes a node that differs |
 | `:repeated(node)` | Changes a node more than once |
-| `:unchanged(node)` | Touches the destination, or a node that's the same in both graphs |
+| `:unchanged(node)` | Touches a node that does the same in both graphs, such as a destination that stays one |
 | `:unknown(node)` | Names a node that's in neither graph |
 
-Catch a refusal with `catch BadGraph(bad) { … }`. It has a `side`, which is `:old_graph` or `:new_graph`, and a `defect`, which is `:cycle(nodes)`, `:no_next_hop(node)` or `:destination_forwards(hop)`. The destination needs no entry, but may point at itself.
+Catch a refusal with `catch BadGraph(bad) { … }`. It has a `side`, which is `:old_graph` or `:new_graph`, and a `defect`, which is `:cycle(nodes)`, `:no_next_hop(node)` or `:destination_forwards(hop)`. For whole tables, that last one is `:listed_destination_forwards(destination, hop)`. A destination needs no entry, but may point at itself.
 
-Both graphs need the same nodes. To add a node, set it up first, and list it in both with its new hop. To retire one, list it in both with its old hop, and take it down after the last round.
+## Whole tables
+With `Migration.of_tables`, each graph has its own list of destinations and its own map of next hops. In each, a node is a destination, forwards to its hop, or is absent. A destination may be listed twice, and a graph may be empty. Getting another hop, joining, leaving, becoming a destination and ceasing to be one are each one change, which has to land at one instant.
+
+Here the page /old is renamed to /new, and leaves a redirect behind:
+
+```stet
+import net/reroute { Migration }
+
+fn main() {
+  old_hops = Map<Text, Text>.of_pairs([("/a", "/old")])
+  new_hops = Map<Text, Text>.of_pairs([("/a", "/new"), ("/old", "/new")])
+  migration = Migration<Text>.of_tables(["/old"], old_hops, ["/new"], new_hops)
+
+  for round in migration.plan() { Console.print("change {round.join(" and ")}") }
+  if migration.audit([["/new", "/a", "/old"]]) is some(flaw) { Console.print("{flaw}") }
+}
+```
+```text
+change /new
+change /a and /old
+round 1 strands traffic if /a changes first: /a -> /new, which is absent
+```
+
+**Midway, traffic may arrive at a destination that's neither its old nor its new one.** Any destination counts as safe. Say that `a -> b -> p` becomes `a -> p` and `b -> q`. Both changes share a round, and if b's lands first, a's traffic arrives at q.
+
+### Routers' tables
+A router has a next hop for each destination, so make a node for each pair of a router and a destination. A pair forwards to the next router's pair for the same destination, and the pair of the router that delivers it is a destination. One plan then covers all of the tables in shared rounds. No hop leads to another destination's pairs, so traffic can't arrive at the wrong one.
+
+```stet
+import net/reroute { Migration }
+
+data Entry { router: Text, destination: Text }
+
+// Each row has a router, a destination and the next router toward it.
+fn hops_of(rows: [(Str, Str, Str)]) -> Map<Entry, Entry> {
+  Map.of(rows, ((router, destination, next)) => {
+    (Entry { router, destination }, Entry { router: next, destination })
+  })
+}
+
+fn main() {
+  ends = [Entry { router: "x", destination: "x" }, Entry { router: "y", destination: "y" }]
+  old_hops = hops_of([("a", "x", "b"), ("b", "x", "x"), ("a", "y", "y"), ("b", "y", "a")])
+  new_hops = hops_of([("a", "x", "x"), ("b", "x", "a"), ("a", "y", "b"), ("b", "y", "y")])
+
+  for round in Migration<Entry>.of_tables(ends, old_hops, ends, new_hops).plan() {
+    routes = round.map(entry => "{entry.router}'s route to {entry.destination}")
+    Console.print("change {routes.join(" and ")}")
+  }
+}
+```
+```text
+change a's route to x and b's route to y
+change b's route to x and a's route to y
+```
 
 ## What's proved
-For graphs of any size:
-- Every node reaches the destination, under any subset of any round's changes.
+For graphs of any size, and both ways of making a migration:
+- Every node that's present reaches a destination, under any subset of any round's changes. So none forwards to an absent node.
 - Each node that differs changes exactly once, and no other is touched.
 - A change is postponed only if, with it in the round, some subset would keep traffic from arriving.
-- A round lists its nodes in the old map's order, and never keeps a change out for the sake of one that comes later in that order.
+- A round lists its nodes in order, and never keeps a change out for the sake of one that comes later. With one destination, that's the old map's order. With whole tables, it goes by each node's first mention among the old map's keys, the old destinations, the new map's keys and the new destinations.
 - Planning ends, with no empty round, and the plan passes an audit.
-- Graphs are refused exactly when one of them has a defect, so in those that are accepted the destination forwards to no other node. The defect that's reported is real, and is the old graph's if that has one. A cycle in it goes round once.
+- Graphs are refused exactly when one of them has a defect, so in those that are accepted no destination forwards to another node. The defect that's reported is real, and is the old graph's if that has one. A cycle in it goes round once.
 - An audit passes a plan exactly when the first two of these hold.
-- The flaw that an audit reports is real, and names the right node. It's the first unknown name, or else the plan's first wrong entry, or else the first node in the old map that's left out.
+- The flaw that an audit reports is real, and names the right node. It's the first unknown name, or else the plan's first wrong entry, or else the first node in order that's left out.
+- A stranding that's shown really happens once the earlier rounds and just the wrong entry have landed, and no earlier round can lose traffic. Its sender is the first in order that then forwards to an absent node. An entry that could strand traffic is never reported as a loop.
 - A loop that's shown is a real cycle, in a state that the plan can reach, and no earlier round can lose traffic. Its `cycle` goes round once, and ends with the entry that's wrong. Its `landed` isn't empty, has no repeats and is in the cycle's order. Without any one of those changes, no subset of the others makes that loop or any other.
 
 Where the proofs stop:
@@ -61,14 +118,14 @@ Where the proofs stop:
 - They rely on the order in which Stet's graph library numbers components. That's checked on every call, which panics if it's wrong. They assume that library's claims, and std's.
 - They're about calls that return, and say nothing of time or memory.
 
-Only tested: the messages, and that a program can add the package, catch its failures and be released.
+Only tested: the messages, which defect is reported if a graph has several, and that a program can add the package, catch its failures and be released.
 
-The tests also compare the package with a model that tries every subset, and expect its exact plan and its first flaw. They do so on all pairs of graphs with up to four nodes for plans and three for audits, and on random larger ones, where records have to get the same answers as numbers.
+The tests also compare the package with a model that tries every subset, and expect its exact plan and its first flaw. They do so, for both ways, on all pairs of graphs with up to four nodes for plans and three for audits, and on random larger ones, where records have to get the same answers as numbers.
 
 ## Speed
-Memory is linear in the number of nodes. Time depends on the largest *tangle*: a set of nodes that can all reach each other by a mix of old and new hops, which is a strongly connected component of the two graphs together. If tangles stay small, time is linear in the number of nodes. In a large one, a single round can take quadratic time, and there can be a round for each node, so **planning takes cubic time at worst**.
+Memory is linear in the number of nodes. Time depends on the largest *tangle*: a set of nodes that can all reach each other by a mix of old and new hops, which is a strongly connected component of the two graphs together. If tangles stay small, time is linear in the number of nodes. That holds however many join or leave, as long as routes are short. In a large tangle, a single round can take quadratic time, and there can be a round for each node, so **planning takes cubic time at worst**.
 
-Short cycles don't make a tangle small, since they can link up. A reversed chain has only cycles of two nodes, but it's all one tangle, and takes quadratic time.
+Short cycles don't make a tangle small, since they can link up. A reversed chain has only cycles of two nodes, but it's all one tangle, and takes quadratic time. So does a long route whose nodes all join or all leave, since that needs a round for each.
 
 None of that is proved. bench/main.stet measured these:
 
@@ -84,3 +141,5 @@ None of that is proved. bench/main.stet measured these:
 | | 100,000 | 100,000 | 62 s | 18 s |
 | Half of a chain is reversed, and the rest waits to send through it | 1,000 | 501 | 0.12 s | 0.001 s |
 | | 8,000 | 4,001 | 57 s | 0.07 s |
+| Whole tables, in which every page of a site is renamed | 1,000,000 | 3 | 0.4 s | 0.05 s |
+| Whole tables, in which all of a random tree leaves, and another joins | 1,000,000 | 30 | 0.3 s | 0.06 s |

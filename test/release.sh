@@ -11,13 +11,23 @@ stet new caller tool empty
 cd caller
 stet add "$package" net/reroute
 
-# Prints README.md's block of this kind, without its fences.
-readme_block() { sed -n "/^\`\`\`$1/,/^\`\`\`\$/p" "$package/README.md" | grep -v '^```'; }
+# Prints README.md's nth block of this kind, without its fences.
+readme_block() {
+  awk -v fence='```'"$1" -v n="$2" \
+    '/^```/ { is_inside = ($0 == fence && ++seen == n); next } is_inside' "$package/README.md"
+}
 
-readme_block stet > src/main.stet
+readme_block stet 1 > src/main.stet
 stet release
 out/main > printed.txt
-readme_block text | diff - printed.txt
+readme_block text 1 | diff - printed.txt
+
+# These are only run, since their calls are released below.
+for n in 2 3; do
+  readme_block stet $n > src/main.stet
+  stet run > printed.txt
+  readme_block text $n | diff - printed.txt
+done
 
 # Every public call and message, for several kinds of node.
 cat > every_call.txt <<'END'
@@ -33,6 +43,19 @@ fn turns_around<Node: Key + Copy + Owned + Shown>(gateway: Node, a: Node, b: Nod
   migration.plan() == [[a], [b]]
     and migration.audit([[a, b]]) is some(flaw)
     and "{flaw}" == "round 1 loops if {b} changes first: {a} -> {b} -> {a}"
+    and replaces(gateway, a, b)
+}
+
+fn replaces<Node: Key + Copy + Owned + Shown>(sender: Node, a: Node, b: Node) -> Bool {
+  old_hops = Map<Node, Node>.of_pairs([(sender, a)])
+  new_hops = Map<Node, Node>.of_pairs([(sender, b)])
+  migration = Migration<Node>.of_tables([a], old_hops, [b], new_hops) catch BadGraph(bad) {
+    panic("{bad}")
+  }
+
+  migration.plan() == [[b], [sender], [a]]
+    and migration.audit([[a]]) is some(flaw)
+    and "{flaw}" == "round 1 strands traffic if {a} changes first: {sender} -> {a}, which is absent"
 }
 
 fn main() -> u8 {

@@ -62,6 +62,10 @@ test "a destination is retired" {
   expect verdict(change, [["r", "a"], ["q"]]) == "q is in the plan, but has nothing to change"
 }
 
+test "any destination will do, even one that's neither a node's old one nor its new one" {
+  expect tables("p q | a>b b>p", "p q | a>p b>q").plan() == [["a", "b"]]
+}
+
 test "a name is unknown only if it's absent from both graphs" {
   change = tables("p |", "q |")
   expect verdict(change, [["p", "q"]]) == "passed"
