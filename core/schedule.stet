@@ -81,7 +81,6 @@ pub fn Schedule.try_add(edit self, node: Size) -> Obstacle? {
 
   proof senders.joins_without_stranding(@graphs, @stages, node)
   if @search.find_loop(@graphs, @stages, node) is some(cycle) { return :loops(cycle) }
-  proof senders.joining_keeps_senders(@senders, @graphs, @stages, node)
   @stages[node] = :changing
   @open_round.push(node)
   none

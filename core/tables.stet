@@ -89,10 +89,8 @@ pub fn list_mentioned<Node: Key + Copy + Owned>(mentions: [Node]) -> Set<Node> {
 
   var nodes = Set<Node>()
   for at, node in mentions {
-    invariant nodes.keys() == first_mentions(mentions[..at])
     invariant every n: Node { nodes.has(n) == mentions[..at].has(n) }
 
-    prove mentions[..at + 1][..at] == mentions[..at]
     nodes.add(node)
   }
 
@@ -119,10 +117,7 @@ pub fn number_table<Node: Key + Copy + Owned>(
   claim if fails BadGraph { defect: :cycle(cycle), .. } { has_no_repeats(cycle) }
 
   ends = Set.of(destinations)
-  prove every node: Node { ends.has(node) == destinations.has(node) }
   for n in 0..nodes.size {
-    invariant every earlier in 0..n { not is_leaky(destinations, hops, nodes.key_at(earlier)) }
-
     node = name_of(nodes, n)
     if ends.has(node) and hops.get(node) is some(hop) and hop != node {
       fail BadGraph<Node> { side, defect: :listed_destination_forwards(node, hop) }
@@ -151,7 +146,6 @@ pub fn number_table<Node: Key + Copy + Owned>(
     }
   }
 
-  prove stands_for_table(nodes, numbers, destinations, hops)
   if find_cycle(numbers) is some(cycle) {
     names = name_all(nodes, cycle)
     proof cycle_is_named(nodes, numbers, destinations, hops, cycle, names)

@@ -164,23 +164,10 @@ proof fn dead_end_is_shown(graphs: Graphs, rounds: [List<Size>], at: Size, state
   unlanded = hops_after(graphs, earlier, [])
   prove can_occur(graphs, stages, unlanded)
   routes.dead_ends_never_arrive(unlanded)
-  hops = hops_after(graphs, earlier, [state.entry])
-  prove hops == unlanded.with_item_at(state.entry, graphs.new_hops[state.entry])
   routes.is_not_its_own_hop(graphs.old_hops, state.entry)
-  routes.is_not_its_own_hop(graphs.new_hops, state.entry)
-  prove state.sender < hops.size and state.absent < hops.size
-  prove unlanded[state.entry] == graphs.old_hops[state.entry]
   if is_absent(graphs.new_hops, state.entry) {
     prove stages[state.sender] != :changed and unlanded[state.sender] == state.entry
-    prove state.sender != state.entry
-  } else {
-    prove stages[state.absent] != :changed and is_absent(unlanded, state.absent)
-    prove state.absent != state.entry
   }
-
-  prove hops[state.sender] == state.absent and is_absent(hops, state.absent)
-  prove every lower in 0..state.sender { not is_absent(hops, hops[lower]) }
-  prove (earlier + [round[..at + 1]])[..state.round_index] == earlier
 }
 
 proof fn flaw_breaks_a_rule(graphs: Graphs, rounds: [List<Size>], flaw: Flaw<Size>) {

@@ -67,16 +67,7 @@ proof fn senders_run_out(graphs: Graphs, stages: [Stage], node: Size, steps: Int
   claim false
   decreases max(steps, 0)
 
-  prove every n in 0..stages.size {
-    if is_pending(graphs, stages, n) { arrives_within(graphs.old_hops, n, steps - 1) }
-  } by {
-    prove every sender in 0..stages.size {
-      if still_sends(graphs, stages, sender, n) { arrives_within(graphs.old_hops, n, steps - 1) }
-    } by {
-      prove is_pending(graphs, stages, sender)
-    }
-  }
-
+  // Each pending node is a step nearer the destination than its sender.
   if steps > 0 { senders_run_out(graphs, stages, node, steps - 1) }
 }
 

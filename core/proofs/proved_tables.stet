@@ -86,17 +86,7 @@ proof fn changes_once_by_name<Node: Key + Copy + Owned>(
   claim rounds.sum(round => round.count(entry => entry == node))
     == if role_in(before, node) == role_in(after, node) { 0 } else { 1 }
 
-  if nodes.has(node) {
-    n = number_of(nodes, node)
-    counted_by_name(nodes, rounds, node)
-    prove nodes.key_at(n) == node
-    prove (graphs.old_hops[n] == graphs.new_hops[n])
-      == (role_in(before, node) == role_in(after, node))
-  } else {
-    prove every r in 0..rounds.size { not rounds[r].has(node) } by {
-      prove every number in numbers_of(nodes, rounds[r]) { number < nodes.size }
-    }
-  }
+  if nodes.has(node) { counted_by_name(nodes, rounds, node) }
 }
 
 proof fn safe_table_delivers<Node: Key + Copy + Owned>(
@@ -122,11 +112,9 @@ proof fn safe_table_delivers<Node: Key + Copy + Owned>(
   }
 
   prove has_roles(nodes, numbers, table)
-  prove routes.all_arrive(numbers)
   prove every node: Node { role_in(table, node) is :absent or delivers(table, node) } by {
     if role_in(table, node) is not :absent {
       n = number_of(nodes, node)
-      prove n < nodes.size and nodes.key_at(n) == node
       prove every steps: Steps {
         if arrives_within(numbers, n, steps.count) { delivers_within(table, node, steps.count) }
       } by {
@@ -161,8 +149,6 @@ proof fn delivers_by_name<Node: Key + Copy + Owned>(
   require has_roles(nodes, numbers, table), 0 <= n < nodes.size, arrives_within(numbers, n, steps)
   claim delivers_within(table, nodes.key_at(n), steps)
   decreases max(steps, 0)
-
-  prove arrives_within(numbers, numbers[n], steps - 1)
 
   if numbers[n] < numbers.size {
     delivers_by_name(nodes, numbers, table, numbers[n], steps - 1)

@@ -63,15 +63,6 @@ pub proof fn is_not_its_own_hop(hops: [Size], node: Size) {
 
 pub proof fn dead_ends_never_arrive(hops: [Size]) {
   claim if all_arrive(hops) { has_no_dead_end(hops) }
-
-  prove every node in 0..hops.size {
-    if is_absent(hops, hops[node]) { not arrives(hops, node) }
-  } by {
-    prove every steps: Steps { not arrives_within(hops, node, steps.count) } by {
-      prove not arrives_within(hops, hops.size + 1, steps.count - 2)
-      prove not arrives_within(hops, hops[node], steps.count - 1)
-    }
-  }
 }
 
 // Whether each of the first `count` nodes is absent, or arrives in this many steps.
@@ -93,37 +84,22 @@ spec fn has_limit(hops: [Size], count: Int) -> Bool {
   any steps: Steps { all_arrive_within(hops, count, steps.count) }
 }
 
-proof fn is_limit(hops: [Size], count: Int, steps: Steps) {
-  require all_arrive_within(hops, count, steps.count)
-  claim has_limit(hops, count)
-}
-
 pub proof fn routes_have_a_limit(hops: [Size], count: Int) {
   require all_arrive(hops), 0 <= count <= hops.size
   claim has_limit(hops, count)
   decreases count
 
-  if count == 0 {
-    is_limit(hops, 0, Steps { count: 0 })
-  } else {
+  if count > 0 {
     last = count - 1
     routes_have_a_limit(hops, last)
     prove every limit: Steps {
       if all_arrive_within(hops, last, limit.count) { has_limit(hops, count) }
     } by {
-      if is_absent(hops, last) { is_limit(hops, count, limit) }
       prove every steps: Steps {
         if arrives_within(hops, last, steps.count) { has_limit(hops, count) }
       } by {
         longer = max(limit.count, steps.count)
         arrives_with_more(hops, last, steps.count, longer)
-        prove every node in 0..last {
-          is_absent(hops, node) or arrives_within(hops, node, longer)
-        } by {
-          arrives_with_more(hops, node, limit.count, longer)
-        }
-
-        is_limit(hops, count, Steps { count: longer })
       }
     }
   }

@@ -74,8 +74,6 @@ proof fn redirect_arrives(a: [Size], b: [Size], moved: Int, region: [Bool]) {
       arrives_inside(a, b, moved, region, b[moved], steps.count)
     }
 
-    prove b[moved] == b.size or arrives(a, b[moved])
-    prove arrives_within(a, a.size, Steps { count: 0 }.count)
     routes.arrives_by_next_hop(b, moved)
   }
 
@@ -168,7 +166,6 @@ proof fn path_has_no_shortcut(graphs: Graphs, stages: [Stage], path: [Size], reg
     }
   } by {
     unlanded = hops.with_item_at(node, graphs.old_hops[node])
-    prove can_occur(graphs, stages, unlanded)
     if hops[node] != graphs.old_hops[node] and first_exit(hops, path) is some(exit) {
       // Traffic follows the path this far, and then enters the region for good.
       prove region[hops[path[exit]]]

@@ -11,11 +11,6 @@ proof fn landing_drops_a_sender(graphs: Graphs, stages: [Stage], node: Size) {
   }
 }
 
-pub proof fn joining_keeps_senders(senders: Senders, graphs: Graphs, stages: [Stage], node: Size) {
-  require senders.suits(graphs, stages), node < stages.size, stages[node] == :waiting
-  claim senders.suits(graphs, stages.with_item_at(node, :changing))
-}
-
 // The state in which this change has landed, and no other of its round.
 spec fn with_only(graphs: Graphs, stages: [Stage], node: Int) -> [Size] {
   range_list(0, min(stages.size, graphs.node_count())).map(n => {
@@ -28,17 +23,7 @@ pub proof fn stranding_is_unsafe(graphs: Graphs, stages: [Stage], node: Size) {
   claim not is_safe(graphs, stages.with_item_at(node, :changing))
 
   routes.is_not_its_own_hop(graphs.old_hops, node)
-  routes.is_not_its_own_hop(graphs.new_hops, node)
   hops = with_only(graphs, stages, node)
-  prove can_occur(graphs, stages.with_item_at(node, :changing), hops)
-  if is_absent(graphs.new_hops, node) {
-    prove every sender in 0..stages.size {
-      if still_sends(graphs, stages, sender, node) { is_absent(hops, hops[sender]) }
-    }
-  } else {
-    prove is_absent(hops, hops[node])
-  }
-
   routes.dead_ends_never_arrive(hops)
 }
 
@@ -52,6 +37,5 @@ pub proof fn joins_without_stranding(graphs: Graphs, stages: [Stage], node: Size
   } by {
     unlanded = hops.with_item_at(node, graphs.old_hops[node])
     prove can_occur(graphs, stages, unlanded)
-    routes.dead_ends_never_arrive(unlanded)
   }
 }

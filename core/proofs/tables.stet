@@ -35,19 +35,6 @@ proof fn sound_table_has_no_defect<Node: Key + Copy + Owned>(
   claim table_has_no_defect(destinations, hops)
 
   routes.dead_ends_never_arrive(numbers)
-  prove every node: Node { not is_leaky(destinations, hops, node) } by {
-    if nodes.has(node) { prove nodes.key_at(number_of(nodes, node)) == node }
-  }
-
-  prove every node, hop in hops { is_present(destinations, hops, hop) } by {
-    n = number_of(nodes, node)
-    prove n < nodes.size and nodes.key_at(n) == node and not is_leaky(destinations, hops, node)
-    prove is_entry(nodes, destinations, hops, n, numbers[n])
-    if numbers[n] < nodes.size {
-      prove is_entry(nodes, destinations, hops, numbers[n], numbers[numbers[n]])
-    }
-  }
-
   prove every defect: Defect<Node> { not table_has_defect(destinations, hops, defect) } by {
     if defect is :cycle(cycle) and is_table_cycle(destinations, hops, cycle) {
       routes.cycle_never_arrives(numbers, numbers_of(nodes, cycle))
