@@ -1,7 +1,7 @@
 # Notes
 
 ## Open questions about the spec
-None.
+- What should happen to an urgent change that can't safely go in the first round? The ticket "Urgent nodes go first" says that they all go there, but one may need another change to land first, or may clash with another that's urgent. Rules 1 and 4 outrank the ticket, so it waits for the first round that has room for it, and the request doesn't fail. The ordinary changes that it waits for aren't hurried.
 
 ## Rules that must always hold
 1. Whichever of a round's changes have landed, no node forwards to an absent one, and every node that's present reaches a destination.
@@ -11,10 +11,13 @@ None.
 5. An audit passes my plan exactly when it keeps rules 1 and 2, even if it's slower than it need be.
 6. When an audit shows me a loop or a stranding, my plan can really get into that state, and traffic really circles or is stranded there.
 7. Any other flaw that an audit reports is really in my plan, at the node that it names.
+8. With an empty list of urgent nodes, I get exactly the plan that I get with no list.
+9. Calling a node urgent never adds a change to the plan, or drops one.
 
 ## Other rules
 - Nodes have an order. With one destination it's the old map's. With whole tables it goes by each node's first mention among the old map's keys, the old destinations, the new map's keys and the new destinations. A destination that points at itself is one of its map's keys.
-- Changes are considered, and listed within a round, in that order. So of two that can't share a round, the earlier goes first, and the same graphs always give the same plan.
+- In every round, changes are considered and listed with the urgent ones first, by their first mention in my list, and then the others in the nodes' order. So of two that can't share a round, the earlier goes first, and the same graphs and list always give the same plan.
+- A list of urgent nodes counts for that one request. A listed node with nothing to change is ignored. The first name that's in neither graph fails the request, even if the graphs agree.
 - Graphs that agree get a plan with no rounds.
 - An audit reports one flaw: the first unknown name if there is one, or else the first entry of the plan that's wrong, or else the first node in order that's left out.
 - An entry that could both strand and loop is reported as stranding. Of several senders that it strands, the first in order is named.
@@ -22,5 +25,5 @@ None.
 - An audit accepts empty rounds.
 - If both graphs have a defect, the old graph's is reported.
 - Of several defects in one graph, a destination that forwards is reported first, then a missing hop, and then a loop. Of several of one kind, it's the first that's met by taking the nodes in order.
-- A large table with short routes and small tangles is planned and audited quickly, however many nodes join or leave. Long routes and large tangles may be slow.
+- A large table with short routes and small tangles is planned and audited quickly, however many nodes join, leave or are urgent. Long routes and large tangles may be slow.
 - Messages count rounds from 1, and `round_index` counts from 0.
