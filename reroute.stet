@@ -133,7 +133,7 @@ pub fn Migration.plan(self) -> List<List<Node>> {
   claim every_round_is_safe(@graphs, @numbered(result))
   claim changes_each_once(@graphs, @numbered(result))
   claim every_round_is_full(@graphs, @numbered(result))
-  claim every_round_is_in_order(@graphs, @numbered(result))
+  claim every_round_is_in_order(@graphs, [], @numbered(result))
   claim every round in result { round.size > 0 }
   claim terminates
 

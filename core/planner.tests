@@ -21,3 +21,17 @@ test "a route is built from its end, and taken down from its start" {
   expect plan(Graphs([4, 4, 4], [1, 2, 3])) == [[2], [1], [0]]
   expect plan(Graphs([1, 2, 3], [4, 4, 4])) == [[0], [1], [2]]
 }
+
+test "urgent nodes lead their round by their first mention, and win its ties" {
+  graphs = Graphs([4, 2, 4, 0], [1, 4, 3, 4])
+  expect plan(graphs, [2]) == [[2, 1, 3], [0]]
+  expect plan(graphs, [3, 2, 3]) == [[3, 2, 1], [0]]
+}
+
+test "an urgent node that agrees is left out, and so is the destination" {
+  expect plan(Graphs([1, 2, 3], [3, 3, 3]), [2, 3, 1]) == [[1, 0]]
+}
+
+test "an urgent change still waits until it's safe" {
+  expect plan(Graphs([1, 2, 3, 4], [4, 0, 1, 2]), [3, 2]) == [[0], [1], [2], [3]]
+}

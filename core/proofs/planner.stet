@@ -1,8 +1,8 @@
 part of planner
 
 // Whether these are all of the changes that are still waiting, in order.
-spec fn lists_pending(graphs: Graphs, stages: [Stage], nodes: [Size]) -> Bool {
-  is_ascending(nodes)
+spec fn lists_pending(graphs: Graphs, urgent: [Size], stages: [Stage], nodes: [Size]) -> Bool {
+  is_in_order(urgent, nodes)
     and (every node in nodes { is_pending(graphs, stages, node) })
     and every node in 0..graphs.node_count() {
       if is_pending(graphs, stages, node) { nodes.has(node) }
