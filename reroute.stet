@@ -20,7 +20,7 @@ import ./core/tables {
 
 // Callers' types are declared in parts of this module, and not given aliases here, because `catch`
 // can't name a generic type by an alias.
-part core/bad_graph, core/flaw
+part core/bad_graph, core/flaw, core/unknown_node
 
 // A move from an old graph to a new one. A node can be anything that a Map can have as its key.
 pub type Migration<Node: Key + Copy + Owned> {
@@ -138,6 +138,36 @@ pub fn Migration.plan(self) -> List<List<Node>> {
   claim terminates
 
   planner.plan(@graphs).map(round => name_all(@nodes, round))
+}
+
+// Like `plan`, but each round tries the urgent nodes first, in the list's order. An urgent change
+// misses the first round only if it isn't safe there, alone or with those that come before it. This
+// fails if a name is in neither graph, and ignores a node that has nothing to change.
+pub fn Migration.plan_urgent(self, urgent: [Node]) -> List<List<Node>> fails UnknownNode<Node> {
+  claim fails == urgent.any(node => not @nodes.has(node))
+  claim if fails UnknownNode { node } {
+    urgent.find(node) == urgent.find_where(name => not @nodes.has(name)) and urgent.has(node)
+  }
+
+  claim if succeeds { every_round_is_safe(@graphs, @numbered(result)) }
+  claim if succeeds { changes_each_once(@graphs, @numbered(result)) }
+  claim if succeeds { every_round_is_full(@graphs, @numbered(result)) }
+  claim if succeeds {
+    every_round_is_in_order(@graphs, numbers_of(@nodes, urgent), @numbered(result))
+  }
+
+  claim if succeeds {
+    every round in result { round.size > 0 }
+  }
+
+  claim terminates
+
+  var numbers = List<Size>()
+  for node in urgent {
+    numbers.push(@nodes.position(node) else fail UnknownNode<Node> { node })
+  }
+
+  planner.plan(@graphs, numbers).map(round => name_all(@nodes, round))
 }
 
 // Checks a plan in the form that `plan` returns. It gives none if the plan is safe and complete,

@@ -1,5 +1,5 @@
 // A caller has failures of its own, so it has to be able to pick out the package's by their type.
-import reroute { BadGraph, Defect, Flaw, Loop, Side, Stranding }
+import reroute { BadGraph, Defect, Flaw, Loop, Side, Stranding, UnknownNode }
 import ./helpers { migration }
 
 type NotAllowed {}
@@ -20,7 +20,7 @@ test "a caller can catch a bad graph, and let its own failures pass" {
 }
 
 // Every type in which the package reports a problem.
-type Report = bad_graph | side | defect | flaw | state | stranding
+type Report = bad_graph | side | defect | flaw | state | stranding | unknown_node
 
 fn fail_with(report: Report, node: Int) {
   match report {
@@ -30,6 +30,7 @@ fn fail_with(report: Report, node: Int) {
     :flaw => fail Flaw<Int>.omitted(node)
     :state => fail Loop<Int> { round_index: 0, landed: [node], cycle: [node] }
     :stranding => fail Stranding<Int> { round_index: 0, entry: node, sender: node, absent: 0 }
+    :unknown_node => fail UnknownNode<Int> { node }
   }
 }
 
@@ -42,6 +43,7 @@ fn catch_by_type(report: Report) -> Report? {
       Flaw(_) => :flaw
       Loop(_) => :state
       Stranding(_) => :stranding
+      UnknownNode(_) => :unknown_node
     }
   }
 

@@ -1,0 +1,66 @@
+// Plans in which some nodes are urgent.
+import reroute { Migration, UnknownNode }
+import ./helpers { migration, tables }
+
+// The changes to a and b can't share a round, though either could go first.
+fn rivals() -> Migration<Text> { migration("a>gw b>gw c>b", "a>c b>a c>gw") }
+
+const spokes = "a>hub b>hub c>hub hub>gw"
+
+fn bypass() -> Migration<Text> { migration(spokes, "a>gw b>gw c>gw hub>gw") }
+
+test "an ordinary change waits for an urgent one, in that request only" {
+  change = rivals()
+  expect change.plan_urgent(["b"]) == [["b", "c"], ["a"]]
+  expect change.plan() == [["a", "c"], ["b"]]
+  expect change.plan_urgent([]) == [["a", "c"], ["b"]]
+}
+
+test "urgent changes lead the first round, in the list's order" {
+  expect rivals().plan_urgent(["c", "b"]) == [["c", "b"], ["a"]]
+  expect rivals().plan_urgent(["c"]) == [["c", "a"], ["b"]]
+}
+
+test "a node that's listed twice counts at its first mention" {
+  expect bypass().plan_urgent(["c", "a"]) == [["c", "a", "b"]]
+  expect bypass().plan_urgent(["c", "a", "c"]) == [["c", "a", "b"]]
+}
+
+test "a listed node with nothing to change is ignored" {
+  expect bypass().plan_urgent(["hub", "gw", "b"]) == [["b", "a", "c"]]
+  expect migration(spokes, spokes).plan_urgent(["hub", "gw", "b"]) == []
+}
+
+fn refusal(change: Migration<Text>, urgent: [Text]) -> Text {
+  _ = change.plan_urgent(urgent) catch UnknownNode(unknown) { return "{unknown}" }
+  "accepted"
+}
+
+test "the first name that's in neither graph fails the request" {
+  expect bypass().plan_urgent(["b", "zz", "yy"]) fails UnknownNode { node: "zz" }
+  expect refusal(bypass(), ["b", "zz", "yy"]) == "zz isn't in the graphs"
+  expect refusal(migration(spokes, spokes), ["zz"]) == "zz isn't in the graphs"
+  expect refusal(tables("p |", "q |"), ["p", "q", "zz"]) == "zz isn't in the graphs"
+}
+
+fn retirement() -> Migration<Text> { tables("p q | b>p a>p c>q", "q r | a>q b>r c>q") }
+
+test "nodes of whole tables can be urgent" {
+  expect retirement().plan_urgent(["r", "q"]) == [["r", "a"], ["b"], ["p"]]
+}
+
+test "of two urgent changes that would loop together, the later in the list waits" {
+  expect rivals().plan_urgent(["b", "a"]) == [["b", "c"], ["a"]]
+  expect rivals().plan_urgent(["a", "b"]) == [["a", "c"], ["b"]]
+}
+
+test "an urgent change that would strand traffic waits" {
+  expect retirement().plan_urgent(["p", "b"]) == [["a", "r"], ["b"], ["p"]]
+}
+
+// The old nodes all wait for their new hops to join, and then a and b can't share a round.
+test "an urgent change that has had to wait leads its round, and ordinary ones wait for it" {
+  change = tables("gw | a>gw b>gw c>b", "gw | a>x b>y c>z x>c y>a z>gw")
+  expect change.plan() == [["x", "y", "z"], ["a", "c"], ["b"]]
+  expect change.plan_urgent(["b"]) == [["x", "y", "z"], ["b", "c"], ["a"]]
+}
