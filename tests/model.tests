@@ -1,7 +1,7 @@
 // Holds the package to the spec's own words, by trying every subset of every round. The model uses
 // none of the package's code.
 import random
-import reroute { BadGraph, Flaw, Loop, Migration, Stranding }
+import reroute { BadGraph, Flaw, Loop, Migration, Stranding, UnknownNode }
 
 const destination = 0
 
@@ -88,13 +88,24 @@ fn Model.accepts(self, rounds: Rounds) -> Bool {
   true
 }
 
-// Each round takes the changes that fit, in order.
-fn Model.plan(self) -> Rounds {
+// The nodes that differ and are listed, by their first mention.
+fn Model.urgent_changes(self, urgent: [Int]) -> List<Int> {
+  var changes = List<Int>()
+  for node in urgent {
+    if @differing().has(node) { changes.push_unique(node) }
+  }
+
+  changes
+}
+
+// Each round takes the changes that fit: the urgent ones, and then the others in order.
+fn Model.plan(self, urgent: [Int] = []) -> Rounds {
+  queue = @urgent_changes(urgent) + @differing().filter(node => not urgent.has(node))
   var rounds = Rounds()
   loop {
     landed = flatten(rounds)
     var round = List<Int>()
-    for node in @differing() {
+    for node in queue {
       if not landed.has(node) and @survives_any_subset(landed, round + [node]) { round.push(node) }
     }
 
@@ -105,7 +116,28 @@ fn Model.plan(self) -> Rounds {
 
 fn Model.check_plan(self) {
   rounds = @migration.plan()
-  expect rounds == @plan()
+  expect rounds == @plan() and @migration.plan_urgent([]) == rounds
+  @check_rounds(rounds)
+}
+
+fn Model.check_urgent_plan(self, urgent: [Int]) {
+  if urgent.first_where(node => not @order.has(node)) is some(stranger) {
+    expect @migration.plan_urgent(urgent) fails UnknownNode { node: stranger }
+    return
+  }
+
+  rounds = @migration.plan_urgent(urgent)
+  expect rounds == @plan(urgent)
+  @check_rounds(rounds)
+
+  // The urgent changes head the first round whenever that's safe.
+  head = @urgent_changes(urgent)
+  if not head.is_empty() {
+    expect (rounds[0].first_items(head.size) == head) == @survives_any_subset([], head)
+  }
+}
+
+fn Model.check_rounds(self, rounds: Rounds) {
   expect @accepts(rounds) and @migration.audit(rounds) is none
   for index, round in rounds {
     expect not round.is_empty()
@@ -468,4 +500,39 @@ test "tables are refused exactly when some node wouldn't reach a destination and
       }
     }
   }
+}
+
+// The names are the nodes, a stranger, and 0, which is a stranger only to whole tables.
+test "the plan is right for any three urgent names, with every pair of graphs of three nodes" {
+  set_time_limit(120s)
+  lists = all_maps(3, 5).map(entries => entries.values())
+  for model in all_models(3) + all_table_models(3) {
+    for urgent in lists { model.check_urgent_plan(urgent) }
+  }
+}
+
+// It may be empty, or have repeats.
+fn random_urgent(edit rng: random.Rng, model: Model) -> List<Int> {
+  var urgent = List<Int>()
+  for _ in 0..rng.below(model.order.size + 3) {
+    urgent.push(model.order[rng.below(model.order.size)])
+  }
+
+  urgent
+}
+
+test "the plan is right for random urgent nodes in larger graphs and tables" (seed: u64) {
+  var rng = random.new(seed)
+  (before, after) = random_tables(edit rng)
+  for model in [random_model(edit rng), Model.of_tables(before, after)] {
+    for _ in 0..5 { model.check_urgent_plan(random_urgent(edit rng, model)) }
+  }
+}
+
+test "urgent records get the same plans as numbers" (seed: u64) {
+  var rng = random.new(seed)
+  model = random_model(edit rng)
+  ports = Migration(port_of(destination), port_hops(model.old_hops), port_hops(model.new_hops))
+  urgent = random_urgent(edit rng, model)
+  expect ports.plan_urgent(urgent.map(port_of)) == port_rounds(model.plan(urgent))
 }
