@@ -1,4 +1,5 @@
 // Times a plan and its audit. The arguments are a shape and a number of nodes, as in "grid 90000".
+// With "urgent" after them, every node is listed as urgent, last first.
 import random
 import reroute { Migration }
 
@@ -10,6 +11,7 @@ type Shape =
   | chains    // Two unrelated random chains.
   | reversal  // A chain that turns around, which takes a round for each node.
   | hub       // A chain whose far half turns around, while the near half waits to send through it.
+  | spokes    // Nodes that all send through one hub, and then bypass it.
   | site      // Whole tables, in which every page is renamed, and a third of the old nodes leave.
   | relays    // Whole tables, in which all of a random tree leaves, and another joins.
 
@@ -23,6 +25,7 @@ fn make_graph(edit rng: random.Rng, shape: Shape, size: Int, is_new: Bool) -> Ho
   match shape {
     :grid => return grid_routes(edit rng, size)
     :hub => return hub_routes(size, is_new)
+    :spokes => return spoke_routes(size, is_new)
     :swaps => if is_new {
       for at in 1..size by 2 { order.swap(at, at + 1) }
     }
@@ -67,6 +70,17 @@ fn hub_routes(size: Int, is_new: Bool) -> Hops {
   hops
 }
 
+fn spoke_routes(size: Int, is_new: Bool) -> Hops {
+  hub = size + 1
+  var hops = Hops()
+  for node in 1..=size {
+    hops[node] = if is_new { destination } else { hub }
+  }
+
+  hops[hub] = destination
+  hops
+}
+
 // The nodes come in fours: a page's old name, its new name, and two redirects to it.
 fn site_routes(size: Int, is_new: Bool) -> Hops {
   var hops = Hops()
@@ -90,12 +104,17 @@ fn relay_routes(edit rng: random.Rng, size: Int, is_new: Bool) -> Hops {
 fn destinations_of(hops: Hops) -> List<Int> { hops.filter((node, hop) => node == hop).keys() }
 
 fn usage() -> u8 {
-  Log.line("usage: bench grid|swaps|sections|trees|chains|reversal|hub|site|relays NODES")
+  Log.line(
+    "usage: bench grid|swaps|sections|trees|chains|reversal|hub|spokes|site|relays NODES [urgent]"
+  )
   2
 }
 
 fn main() -> u8 {
-  [shape_name, count] = Env.args() else return usage()
+  args = Env.args()
+  [shape_name, count, ..] = args else return usage()
+  is_urgent = args[2..] is ["urgent"]
+  if args.size > 2 and not is_urgent { return usage() }
   shape = Shape.from_name(shape_name) else return usage()
   size = count.to_int() else return usage()
   if size < 1 { return usage() }
@@ -103,6 +122,7 @@ fn main() -> u8 {
   var rng = random.new(1)
   old_hops = make_graph(edit rng, shape, size, is_new: false)
   new_hops = make_graph(edit rng, shape, size, is_new: true)
+  urgent: List<Int> = if is_urgent { (old_hops.keys() + new_hops.keys()).reversed() } else { [] }
 
   started = Clock.monotonic()
   migration = if shape is :site | :relays {
@@ -111,7 +131,7 @@ fn main() -> u8 {
     Migration(destination, old_hops, new_hops)
   }
 
-  rounds = migration.plan()
+  rounds = if is_urgent { migration.plan_urgent(urgent) } else { migration.plan() }
   planned = Clock.monotonic()
   if migration.audit(rounds) is some(flaw) { panic("the plan fails its own audit: {flaw}") }
   audit_time = Clock.monotonic() - planned

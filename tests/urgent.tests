@@ -64,3 +64,18 @@ test "an urgent change that has had to wait leads its round, and ordinary ones w
   expect change.plan() == [["x", "y", "z"], ["a", "c"], ["b"]]
   expect change.plan_urgent(["b"]) == [["x", "y", "z"], ["b", "c"], ["a"]]
 }
+
+// If each node had to be looked for in the list, this would take minutes.
+test "a very long list is planned in time" {
+  nodes = List.filled_by(200_000, at => "n_{at + 1}")
+  var old_hops = Map<Text, Text>(), new_hops = Map<Text, Text>()
+  for node in nodes {
+    old_hops[node] = "hub"
+    new_hops[node] = "gw"
+  }
+
+  old_hops["hub"] = "gw"
+  new_hops["hub"] = "gw"
+  urgent = nodes.reversed()
+  expect Migration<Text>("gw", old_hops, new_hops).plan_urgent(urgent) == [urgent]
+}
