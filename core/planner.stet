@@ -106,7 +106,18 @@ fn changed_nodes(graphs: Graphs, urgent: [Size]) -> List<Size> {
   claim lists_pending(graphs, urgent, stages_during(graphs, [], []), result)
 
   var nodes = List<Size>(), is_urgent = List.filled(graphs.node_count(), false)
-  for node in urgent {
+  for at, node in urgent {
+    invariant is_urgent.size == graphs.node_count()
+      and every n in 0..is_urgent.size { is_urgent[n] == urgent[..at].has(n) }
+    invariant is_in_order(urgent, nodes)
+    invariant every n in nodes {
+      n < is_urgent.size and graphs.differ_at(n) and rank(urgent, n) < at
+    }
+
+    invariant every n in 0..is_urgent.size {
+      if is_urgent[n] and graphs.differ_at(n) { nodes.has(n) }
+    }
+
     // The destination has a number too, and never changes.
     if node >= graphs.node_count() or is_urgent[node] { continue }
     is_urgent[node] = true
@@ -114,6 +125,15 @@ fn changed_nodes(graphs: Graphs, urgent: [Size]) -> List<Size> {
   }
 
   for node in 0..graphs.node_count() {
+    invariant is_in_order(urgent, nodes)
+    invariant every n in nodes {
+      n < is_urgent.size and graphs.differ_at(n) and rank(urgent, n) < urgent.size + node
+    }
+
+    invariant every n in 0..is_urgent.size {
+      if (is_urgent[n] or n < node) and graphs.differ_at(n) { nodes.has(n) }
+    }
+
     if graphs.differ_at(node) and not is_urgent[node] { nodes.push(node) }
   }
 
