@@ -2,14 +2,15 @@
 // it's given, so this file also has every claim proved for each kind of node in README.md.
 import ./core/auditor
 import ./core/names { number_of, numbers_of, stands_for }
+import ./core/planner { every_round_is_in_order, is_in_order, rank, with_only_lower }
 import ./core/rollout {
-  Graphs, can_occur, changes_each_once, every_round_is_safe, stages_during, times_changed,
+  Graphs, can_occur, changes_each_once, every_round_is_safe, is_safe, stages_during, times_changed,
 }
 import ./core/routes { Steps, arrives_within }
 import ./core/tables { stands_for_table }
 import ./reroute { Flaw, Migration, Stranding }
 
-part core/proofs/proved, core/proofs/proved_tables
+part core/proofs/proved, core/proofs/proved_tables, core/proofs/proved_urgent
 
 pub data Port { device: Text, slot: Int }
 
@@ -268,4 +269,85 @@ spec fn role_after<Node: Key + Copy + Owned>(
 ) -> Role<Node> {
   has_landed = node == entry or earlier.any(landed => landed.has(node))
   if has_landed { role_in(after, node) } else { role_in(before, node) }
+}
+
+pub fn holds_for_urgent_ints(migration: Migration<Int>, urgent: [Int]) -> Bool {
+  _ = urgent_plan_is_right(migration, urgent)
+  empty_list_changes_nothing(migration) and urgent_plan_passes_audit(migration, urgent)
+}
+
+pub fn holds_for_urgent_texts(migration: Migration<Text>, urgent: [Text]) -> Bool {
+  _ = urgent_plan_is_right(migration, urgent)
+  empty_list_changes_nothing(migration) and urgent_plan_passes_audit(migration, urgent)
+}
+
+pub fn holds_for_urgent_records(migration: Migration<Port>, urgent: [Port]) -> Bool {
+  _ = urgent_plan_is_right(migration, urgent)
+  empty_list_changes_nothing(migration) and urgent_plan_passes_audit(migration, urgent)
+}
+
+fn empty_list_changes_nothing<Node: Key + Copy + Owned>(migration: Migration<Node>) -> Bool {
+  claim succeeds and result
+
+  migration.plan_urgent([]) == migration.plan()
+}
+
+// So all that's proved of a plan that passes an audit holds for this one too.
+fn urgent_plan_passes_audit<Node: Key + Copy + Owned>(
+  migration: Migration<Node>,
+  urgent: [Node],
+) -> Bool {
+  claim if succeeds { result }
+
+  migration.audit(migration.plan_urgent(urgent)) is none
+}
+
+// What a list of urgent nodes does to a plan, in the caller's own names and with no talk of ranks.
+fn urgent_plan_is_right<Node: Key + Copy + Owned>(
+  migration: Migration<Node>,
+  urgent: [Node],
+) -> (List<List<Node>>, List<List<Node>>) {
+  claim if succeeds { has_same_changes(result.0, result.1) }
+  claim if succeeds {
+    every round in result.1 { urgent_lead(urgent, round) }
+  }
+
+  // If the urgent changes are safe together, none of them is left for a later round.
+  claim if succeeds
+      and is_safe(
+        migration.graphs,
+        stages_during(migration.graphs, [], numbers_of(migration.nodes, urgent)),
+      ) {
+    every r in 1..result.1.size {
+      every node in result.1[r] { not urgent.has(node) }
+    }
+  }
+
+  usual = migration.plan()
+  rounds = migration.plan_urgent(urgent)
+  proof same_changes_by_name(migration.nodes, migration.graphs, usual, rounds)
+  proof urgent_lead_by_name(migration.nodes, migration.graphs, urgent, rounds)
+  proof urgent_go_first_by_name(migration.nodes, migration.graphs, urgent, rounds)
+  (usual, rounds)
+}
+
+spec fn has_same_changes<Node: Key + Copy + Owned>(
+  usual: [List<Node>],
+  rounds: [List<Node>],
+) -> Bool {
+  every node: Node {
+    rounds.sum(round => round.count(entry => entry == node))
+      == usual.sum(round => round.count(entry => entry == node))
+  }
+}
+
+// Whether all that's ahead of an urgent node in the round was mentioned before it in the list.
+spec fn urgent_lead<Node: Key + Copy + Owned>(urgent: [Node], round: [Node]) -> Bool {
+  every at in 0..round.size {
+    every mention in 0..urgent.size {
+      if urgent[mention] == round[at] {
+        every ahead in 0..at { urgent[..mention].has(round[ahead]) }
+      }
+    }
+  }
 }
