@@ -29,9 +29,10 @@ round 1 loops if b changes first: a -> b -> a
 | `Migration(destination, old_hops, new_hops)` | Takes each node's next hop, before and after. A node can be anything that a Map can have as its key, such as a Text, an integer or a record. It fails with a `BadGraph` if either graph loses traffic by itself. Both graphs need the same nodes. |
 | `Migration.of_tables(old_destinations, old_hops, new_destinations, new_hops)` | The same for [whole tables](#whole-tables), which each have their own destinations and nodes. |
 | `migration.plan()` | Returns a list of rounds, each a list of the nodes to change to what the new graph says. No round has room for another change, but another plan may have fewer rounds. |
+| `migration.plan_urgent(urgent)` | The same, with the listed [urgent nodes](#urgent-nodes) first. It fails with an `UnknownNode` if a name is in neither graph. |
 | `migration.audit(rounds)` | Returns a `Flaw`, or none if the plan is safe and complete. |
 
-A `Flaw` and a `BadGraph` both print as a sentence, if your nodes can be printed, and you can match on them too.
+A `Flaw`, a `BadGraph` and an `UnknownNode` all print as a sentence, if your nodes can be printed, and you can match on them too.
 
 | Flaw | The plan |
 |-|-|
@@ -100,13 +101,41 @@ change a's route to x and b's route to y
 change b's route to x and a's route to y
 ```
 
+## Urgent nodes
+To favor some changes, list their nodes when you ask for a plan, whichever way the migration was made. Here a and b can't share a round, and a would usually go first:
+
+```stet
+import net/reroute { Migration, UnknownNode }
+
+fn main() {
+  old_hops = Map<Text, Text>.of_pairs([("a", "gateway"), ("b", "gateway"), ("c", "b")])
+  new_hops = Map<Text, Text>.of_pairs([("a", "c"), ("b", "a"), ("c", "gateway")])
+  migration = Migration<Text>("gateway", old_hops, new_hops)
+
+  for round in migration.plan_urgent(["b"]) { Console.print("switch {round.join(" and ")}") }
+  _ = migration.plan_urgent(["b", "zz"]) catch UnknownNode(slip) { Console.print("{slip}") }
+}
+```
+```text
+switch b and c
+switch a
+zz isn't in the graphs
+```
+
+The urgent changes head the first round, in the list's order, and the others are fitted around them. A node that's listed twice counts at its first mention, and one that has nothing to change is ignored. An `UnknownNode`'s `node` is the first name in the list that's in neither graph.
+
+**An urgent change still waits if it could loop or strand traffic,** alone or with the urgent ones before it. It's then tried ahead of the ordinary changes in each later round, but those that it waits for aren't hurried. To see whether it had to wait, look for it in the first round.
+
 ## What's proved
-For graphs of any size, and both ways of making a migration:
+For graphs of any size, both ways of making a migration, and any list of urgent nodes:
 - Every node that's present reaches a destination, under any subset of any round's changes. So none forwards to an absent node.
 - Each node that differs changes exactly once, and no other is touched.
 - A change is postponed only if, with it in the round, some subset would keep traffic from arriving.
-- A round lists its nodes in order, and never keeps a change out for the sake of one that comes later. With one destination, that's the old map's order. With whole tables, it goes by each node's first mention among the old map's keys, the old destinations, the new map's keys and the new destinations.
+- A round lists its nodes in order, and never keeps a change out for the sake of one that comes later. With one destination, that's the old map's order. With whole tables, it goes by each node's first mention among the old map's keys, the old destinations, the new map's keys and the new destinations. Urgent nodes come before all others, by their first mention in the list.
 - Planning ends, with no empty round, and the plan passes an audit.
+- If the urgent changes are safe together as a first round, they all go in the first round.
+- An empty list gives exactly the plan that no list does, and no list adds a change or drops one.
+- A list is refused exactly when it has a name that's in neither graph, and the first such name is reported.
 - Graphs are refused exactly when one of them has a defect, so in those that are accepted no destination forwards to another node. The defect that's reported is real, and is the old graph's if that has one. A cycle in it goes round once.
 - An audit passes a plan exactly when the first two of these hold.
 - The flaw that an audit reports is real, and names the right node. It's the first unknown name, or else the plan's first wrong entry, or else the first node in order that's left out.
@@ -120,12 +149,14 @@ Where the proofs stop:
 
 Only tested: the messages, which defect is reported if a graph has several, and that a program can add the package, catch its failures and be released.
 
-The tests also compare the package with a model that tries every subset, and expect its exact plan and its first flaw. They do so, for both ways, on all pairs of graphs with up to four nodes for plans and three for audits, and on random larger ones, where records have to get the same answers as numbers.
+The tests also compare the package with a model that tries every subset, and expect its exact plan and its first flaw. They do so, for both ways, on all pairs of graphs with up to four nodes for plans and three for audits, and on random larger ones, where records have to get the same answers as numbers. Urgent nodes are compared too, with every list of three names on graphs of three nodes, and with random lists on larger ones.
 
 ## Speed
 Memory is linear in the number of nodes. Time depends on the largest *tangle*: a set of nodes that can all reach each other by a mix of old and new hops, which is a strongly connected component of the two graphs together. If tangles stay small, time is linear in the number of nodes. That holds however many join or leave, as long as routes are short. In a large tangle, a single round can take quadratic time, and there can be a round for each node, so **planning takes cubic time at worst**.
 
 Short cycles don't make a tangle small, since they can link up. A reversed chain has only cycles of two nodes, but it's all one tangle, and takes quadratic time. So does a long route whose nodes all join or all leave, since that needs a round for each.
+
+A list of urgent nodes costs one lookup for each name, and these bounds hold with any list. But in a large tangle, time depends on the order in which changes are tried, so a list can make it faster or slower, just as reordering the maps would.
 
 None of that is proved. bench/main.stet measured these:
 
@@ -143,3 +174,4 @@ None of that is proved. bench/main.stet measured these:
 | | 8,000 | 4,001 | 57 s | 0.07 s |
 | Whole tables, in which every page of a site is renamed | 1,000,000 | 3 | 0.4 s | 0.05 s |
 | Whole tables, in which all of a random tree leaves, and another joins | 1,000,000 | 30 | 0.3 s | 0.06 s |
+| Nodes bypass their hub, and all are urgent | 1,000,000 | 1 | 0.2 s | 0.03 s |

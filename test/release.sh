@@ -23,7 +23,7 @@ out/main > printed.txt
 readme_block text 1 | diff - printed.txt
 
 # These are only run, since their calls are released below.
-for n in 2 3; do
+for n in 2 3 4; do
   readme_block stet $n > src/main.stet
   stet run > printed.txt
   readme_block text $n | diff - printed.txt
@@ -31,7 +31,7 @@ done
 
 # Every public call and message, for several kinds of node.
 cat > every_call.txt <<'END'
-import net/reroute { BadGraph, Migration }
+import net/reroute { BadGraph, Migration, UnknownNode }
 
 data Port { device: Text, slot: Int }
 type Place = gateway | rack(Int)
@@ -44,6 +44,7 @@ fn turns_around<Node: Key + Copy + Owned + Shown>(gateway: Node, a: Node, b: Nod
     and migration.audit([[a, b]]) is some(flaw)
     and "{flaw}" == "round 1 loops if {b} changes first: {a} -> {b} -> {a}"
     and replaces(gateway, a, b)
+    and hurries(gateway, a, b)
 }
 
 fn replaces<Node: Key + Copy + Owned + Shown>(sender: Node, a: Node, b: Node) -> Bool {
@@ -56,6 +57,20 @@ fn replaces<Node: Key + Copy + Owned + Shown>(sender: Node, a: Node, b: Node) ->
   migration.plan() == [[b], [sender], [a]]
     and migration.audit([[a]]) is some(flaw)
     and "{flaw}" == "round 1 strands traffic if {a} changes first: {sender} -> {a}, which is absent"
+}
+
+fn hurries<Node: Key + Copy + Owned + Shown>(stranger: Node, a: Node, b: Node) -> Bool {
+  no_hops = Map<Node, Node>()
+  migration = Migration<Node>.of_tables([a], no_hops, [b], no_hops) catch BadGraph(bad) {
+    panic("{bad}")
+  }
+
+  rounds = migration.plan_urgent([b]) catch UnknownNode(slip) { panic("{slip}") }
+  _ = migration.plan_urgent([stranger]) catch UnknownNode(slip) {
+    return rounds == [[b, a]] and "{slip}" == "{stranger} isn't in the graphs"
+  }
+
+  false
 }
 
 fn main() -> u8 {
