@@ -2,7 +2,7 @@
 // it's given, so this file also has every claim proved for each kind of node in README.md.
 import ./core/auditor
 import ./core/names { number_of, numbers_of, stands_for }
-import ./core/planner { every_round_is_in_order, is_in_order, rank, with_only_lower }
+import ./core/planner { every_round_is_in_order, with_only_lower }
 import ./core/rollout {
   Graphs, can_occur, changes_each_once, every_round_is_safe, is_safe, stages_during, times_changed,
 }

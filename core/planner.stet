@@ -125,7 +125,6 @@ fn changed_nodes(graphs: Graphs, urgent: [Size]) -> List<Size> {
   }
 
   for node in 0..graphs.node_count() {
-    invariant is_in_order(urgent, nodes)
     invariant every n in nodes {
       n < is_urgent.size and graphs.differ_at(n) and rank(urgent, n) < urgent.size + node
     }

@@ -16,7 +16,7 @@ proof fn same_changes_by_name<Node: Key + Copy + Owned>(
       == usual.sum(round => round.count(entry => entry == node))
   } by {
     times_by_name(nodes, graphs, usual, node)
-    times_by_name(nodes, graphs, rounds, node)
+    times_by_name(nodes, graphs, rounds, node)  // The count is the same for both plans.
   }
 }
 
@@ -51,15 +51,7 @@ proof fn urgent_lead_by_name<Node: Key + Copy + Owned>(
   )
   claim every round in rounds { urgent_lead(urgent, round) }
 
-  prove every r in 0..rounds.size { urgent_lead(urgent, rounds[r]) } by {
-    round_is_led(nodes, urgent, rounds[r])
-  }
-}
-
-proof fn round_is_led<Node: Key + Copy + Owned>(nodes: Set<Node>, urgent: [Node], round: [Node]) {
-  require every node in urgent { nodes.has(node) }
-  require is_in_order(numbers_of(nodes, urgent), numbers_of(nodes, round))
-  claim urgent_lead(urgent, round)
+  prove every r in 0..rounds.size { urgent_lead(urgent, rounds[r]) }
 }
 
 proof fn urgent_go_first_by_name<Node: Key + Copy + Owned>(
@@ -104,9 +96,6 @@ proof fn late_change_is_ordinary(
   node = rounds[r][at]
   stages = stages_during(graphs, rounds[..0], rounds[0])
   prove times_changed(rounds[1..], node) > 0
-  prove times_changed(rounds, node)
-    == times_changed(rounds[..1], node) + times_changed(rounds[1..], node)
-  prove not rounds[0].has(node)
   prove planner.is_pending(graphs, stages, node)
   if urgent.has(node) {
     prove every hops: List<Size> {
