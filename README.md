@@ -156,7 +156,7 @@ Memory is linear in the number of nodes. Time depends on the largest *tangle*: a
 
 Short cycles don't make a tangle small, since they can link up. A reversed chain has only cycles of two nodes, but it's all one tangle, and takes quadratic time. So does a long route whose nodes all join or all leave, since that needs a round for each.
 
-A list of urgent nodes costs one lookup for each name, and these bounds hold with any list. But in a large tangle, time depends on the order in which changes are tried, so a list can make it faster or slower, just as reordering the maps would.
+A list of urgent nodes costs one lookup for each name, and these bounds hold with any list. But in a large tangle, time depends on the order in which changes are tried, so a list can make it faster or slower, just as reordering the maps would. One tangle with a route of 40,000 hops took 3 ms with no list, and 3 s with every node listed last first.
 
 None of that is proved. bench/main.stet measured these:
 
