@@ -127,25 +127,40 @@ The urgent changes head the first round, in the list's order, and the others are
 **An urgent change still waits if it could loop or strand traffic,** alone or with the urgent ones before it. It's then tried ahead of the ordinary changes in each later round, but those that it waits for aren't hurried. To see whether it had to wait, look for it in the first round.
 
 ## What's proved
-For graphs of any size, both ways of making a migration, and any list of urgent nodes:
-- Every node that's present reaches a destination, under any subset of any round's changes. So none forwards to an absent node.
-- Each node that differs changes exactly once, and no other is touched.
-- A change is postponed only if, with it in the round, some subset would keep traffic from arriving.
-- A round lists its nodes in order, and never keeps a change out for the sake of one that comes later. With one destination, that's the old map's order. With whole tables, it goes by each node's first mention among the old map's keys, the old destinations, the new map's keys and the new destinations. Urgent nodes come before all others, by their first mention in the list.
-- Planning ends, with no empty round, and the plan passes an audit.
-- If the urgent changes are safe together as a first round, they all go in the first round.
-- An empty list gives exactly the plan that no list does, and no list adds a change or drops one.
-- A list is refused exactly when it has a name that's in neither graph, and the first such name is reported.
-- Graphs are refused exactly when one of them has a defect, so in those that are accepted no destination forwards to another node. The defect that's reported is real, and is the old graph's if that has one. A cycle in it goes round once.
-- An audit passes a plan exactly when the first two of these hold.
-- The flaw that an audit reports is real, and names the right node. It's the first unknown name, or else the plan's first wrong entry, or else the first node in order that's left out.
-- A stranding that's shown really happens once the earlier rounds and just the wrong entry have landed, and no earlier round can lose traffic. Its sender is the first in order that then forwards to an absent node. An entry that could strand traffic is never reported as a loop.
-- A loop that's shown is a real cycle, in a state that the plan can reach, and no earlier round can lose traffic. Its `cycle` goes round once, and ends with the entry that's wrong. Its `landed` isn't empty, has no repeats and is in the cycle's order. Without any one of those changes, no subset of the others makes that loop or any other.
+These hold for graphs of any size, and both ways of making a migration.
 
-Where the proofs stop:
+**Every plan,** with or without urgent nodes:
+- It's *safe*. Whichever of a round's changes have landed, every node that's present reaches a destination. So none forwards to an absent node.
+- It's *complete*. Each node that differs changes exactly once, and no other is touched.
+- A change waits only if adding it to the round would make the round unsafe.
+- Each round lists its nodes in order, and never keeps a change out to make room for one that's later in that order.
+- Planning ends, with no empty round, and the plan passes an audit.
+
+The order starts with any urgent nodes, by their first mention in the list. With one destination, the others follow in the old map's order. With whole tables, they go by their first mention among the old map's keys, the old destinations, the new map's keys and the new destinations.
+
+**Urgent nodes:**
+- If the urgent changes are safe together as a first round, they all go in the first round. If they aren't, some have to wait, and even the first in the list may land later than it would with no list.
+- An empty list gives exactly the plan that you get without a list.
+- A list never adds a change to the plan, or drops one.
+- A list is refused exactly when it has a name that's in neither graph, and the first such name is reported.
+
+**Refused graphs:**
+- Graphs are refused exactly when one of them has a loop, a node that's missing its next hop, or a destination that forwards to another node.
+- The defect that's reported is real, and is the old graph's if that has one. If it's a loop, it lists each node once.
+
+**Audits:**
+- An audit passes a plan exactly when it's safe and complete.
+- The flaw that it reports is real, and names the right node. It's the first unknown name, or else the plan's first wrong entry, or else the first node in order that's left out.
+- If it shows a stranding or a loop, all of the earlier rounds are safe. An entry that could cause both is reported as a stranding.
+- A stranding really happens once the earlier rounds and just the wrong entry have landed. Its `sender` is the first node in order that then forwards to an absent one.
+- A loop really forms once the earlier rounds and just the changes in `landed` have landed. Its `cycle` lists each node once, and ends with the wrong entry.
+- A loop's `landed` has at least one change, and lists each once, in the cycle's order. All of them are needed: no smaller set of them makes any loop.
+
+**Where the proofs stop:**
+- They're about the graph at each instant. A packet that's in flight across rounds may still pass a node twice, or reach one that has just left.
 - They're checked for three types of node, which proved.stet lists: Int, Text, and a record of a Text and an Int. Other types run the same code, with no proof here.
-- They rely on the order in which Stet's graph library numbers components. That's checked on every call, which panics if it's wrong. They assume that library's claims, and std's.
-- They're about calls that return, and say nothing of time or memory.
+- They say nothing of time or memory, and don't rule out a panic.
+- They assume the claims of Stet's standard library and its graph library. They also rely on the order in which the graph library numbers components. Every plan and audit checks that order before it uses it, and panics if it's wrong.
 
 Only tested: the messages, which defect is reported if a graph has several, and that a program can add the package, catch its failures and be released.
 
