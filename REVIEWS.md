@@ -6,8 +6,8 @@ I found one bug, of speed, and no wrong plan, verdict or refusal.
 ### What I tried
 All of it ran in programs that add the package.
 - 40,000 random cases of up to 8 nodes, against a model of my own that tries every subset. They had both kinds of migration, odd Text names, urgent lists, handwritten plans and graphs with several defects. Every plan, flaw and message agreed.
-- A released program with 16 types of node, among them optionals, lists, Decimals, IP addresses and a record that can't be printed. All worked.
-- Tables of 200,000 to 500,000 nodes: the ticket's case 7, one urgent name listed two million times, 200,000 ties, all nodes leaving, a million empty rounds, a loop through every node, and Int names that differ only in their high bits. No call took over 0.2 s.
+- A released program with 17 types of node, among them optionals, lists, Decimals, IP addresses and a record that can't be printed. All worked.
+- Tables of 200,000 to 500,000 nodes: the ticket's case 7, one urgent name listed two million times, 200,000 ties, all nodes leaving, a million empty rounds, a loop through every node, and Int names that differ only in their high bits. No call that I timed took over 0.2 s.
 - The same large table with its urgent list in different orders, which found the bug.
 
 ### Bug: a long urgent list makes a large table with short routes take minutes
