@@ -12,6 +12,7 @@ type Shape =
   | reversal  // A chain that turns around, which takes a round for each node.
   | hub       // A chain whose far half turns around, while the near half waits to send through it.
   | spokes    // Nodes that all send through one hub, and then bypass it.
+  | tiers     // Tiers that each send to the one below, and one late change that tangles them all.
   | site      // Whole tables, in which every page is renamed, and a third of the old nodes leave.
   | relays    // Whole tables, in which all of a random tree leaves, and another joins.
 
@@ -19,6 +20,7 @@ type Hops = Map<Int, Int>
 
 const destination = 0
 const section_size = 100
+const tier_count = 40
 
 fn make_graph(edit rng: random.Rng, shape: Shape, size: Int, is_new: Bool) -> Hops {
   var order = List.filled_by(size + 1, node => node)
@@ -26,6 +28,7 @@ fn make_graph(edit rng: random.Rng, shape: Shape, size: Int, is_new: Bool) -> Ho
     :grid => return grid_routes(edit rng, size)
     :hub => return hub_routes(size, is_new)
     :spokes => return spoke_routes(size, is_new)
+    :tiers => return tier_routes(size, is_new)
     :swaps => if is_new {
       for at in 1..size by 2 { order.swap(at, at + 1) }
     }
@@ -81,6 +84,23 @@ fn spoke_routes(size: Int, is_new: Bool) -> Hops {
   hops
 }
 
+// The lowest tier sends through a hub, which turns toward a node that used to send to the highest.
+fn tier_routes(size: Int, is_new: Bool) -> Hops {
+  width = size.ceil_div(tier_count)
+  hub = size + 1
+  edge = size + 2
+  var hops = Hops()
+  for node in reverse 1..=size {
+    tier = node.ceil_div(width)
+    shift = if is_new { tier.pow(3) } else { 0 }
+    hops[node] = if tier > 1 { (tier - 2) * width + (node + shift) % width + 1 } else { hub }
+  }
+
+  hops[hub] = if is_new { edge } else { destination }
+  hops[edge] = if is_new { destination } else { size }
+  hops
+}
+
 // The nodes come in fours: a page's old name, its new name, and two redirects to it.
 fn site_routes(size: Int, is_new: Bool) -> Hops {
   var hops = Hops()
@@ -104,9 +124,8 @@ fn relay_routes(edit rng: random.Rng, size: Int, is_new: Bool) -> Hops {
 fn destinations_of(hops: Hops) -> List<Int> { hops.filter((node, hop) => node == hop).keys() }
 
 fn usage() -> u8 {
-  Log.line(
-    "usage: bench grid|swaps|sections|trees|chains|reversal|hub|spokes|site|relays NODES [urgent]"
-  )
+  Log.line("usage: bench SHAPE NODES [urgent]")
+  Log.line("shapes: grid swaps sections trees chains reversal hub spokes tiers site relays")
   2
 }
 

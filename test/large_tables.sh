@@ -13,3 +13,4 @@ timeout 10 "$scratch/bench" relays 1000000
 # So do those in which every node is urgent.
 timeout 10 "$scratch/bench" spokes 200000 urgent | grep '^1 round,'
 timeout 10 "$scratch/bench" site 400000 urgent | grep '^3 rounds'
+timeout 10 "$scratch/bench" tiers 400000 urgent | grep '^2 rounds'

@@ -26,3 +26,8 @@ fn read_table(text: Str) -> (List<Text>, Map<Text, Text>) {
   (destinations, rest) = text.cut('|')
   (destinations.words().map(word => "{word}"), hops(rest else panic("a test's table has a |")))
 }
+
+pub fn verdict(change: Migration<Text>, rounds: [List<Text>]) -> Text {
+  flaw = change.audit(rounds) else return "passed"
+  "{flaw}"
+}

@@ -1,11 +1,6 @@
 // Migrations between whole tables, each with its own destinations.
 import reroute { BadGraph, Migration, Stranding }
-import ./helpers { migration, tables }
-
-fn verdict(change: Migration<Text>, rounds: [List<Text>]) -> Text {
-  flaw = change.audit(rounds) else return "passed"
-  "{flaw}"
-}
+import ./helpers { migration, tables, verdict }
 
 fn refusal(old_graph: Str, new_graph: Str) -> Text {
   _ = tables(old_graph, new_graph) catch e { return "{e}" }
