@@ -13,6 +13,7 @@
 7. Any other flaw that an audit reports is really in my plan, at the node that it names.
 8. With an empty list of urgent nodes, I get exactly the plan that I get with no list.
 9. Calling a node urgent never adds a change to the plan, or drops one.
+10. No order of my maps, list or rounds makes a large table slow to plan when only a handful of changes wait, or slow to audit when the plan has only a handful of rounds.
 
 ## Other rules
 - Nodes have an order. With one destination it's the old map's. With whole tables it goes by each node's first mention among the old map's keys, the old destinations, the new map's keys and the new destinations. A destination that points at itself is one of its map's keys.
@@ -25,5 +26,5 @@
 - An audit accepts empty rounds.
 - If both graphs have a defect, the old graph's is reported.
 - Of several defects in one graph, a destination that forwards is reported first, then a missing hop, and then a loop. Of several of one kind, it's the first that's met by taking the nodes in order.
-- A large table with short routes and small tangles is planned and audited quickly, however many nodes join, leave or are urgent. Long routes and large tangles may be slow.
+- A large table with short routes and small tangles is planned and audited quickly, however many nodes join, leave or are urgent. Long routes and large tangles may be slow to plan if many changes wait, and to audit if there are many rounds.
 - Messages count rounds from 1, and `round_index` counts from 0.

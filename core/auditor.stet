@@ -196,7 +196,7 @@ fn replay_round(edit schedule: Schedule, rounds: [List<Size>], round_index: Size
       return :repeated(node)
     }
 
-    obstacle = schedule.try_add(node)
+    obstacle = schedule.try_add(node, round[at + 1..])
     if obstacle is some(:strands) {
       (sender, absent) = find_dead_end(schedule.graphs, schedule.stages, node)
       state = Stranding { round_index, entry: node, sender, absent }

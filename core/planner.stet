@@ -167,7 +167,7 @@ fn fill_round(edit schedule: Schedule, pending: [Size], urgent: ProofOnly<[Size]
       with_only_lower(urgent, joined, n) == with_only_lower(urgent, schedule.stages, n)
     }
 
-    if schedule.try_add(node) is not none { postponed.push(node) }
+    if schedule.try_add(node, pending[at + 1..]) is not none { postponed.push(node) }
   }
 
   postponed

@@ -1,4 +1,5 @@
 // A plan that's built one change at a time, and is safe at every point.
+import ./ordering { Ordering }
 import ./rollout {
   Graphs, Stage, can_occur, every_round_is_safe, is_safe, never_strands, stage_during,
   stages_during, times_changed,
@@ -7,6 +8,10 @@ import ./routes { all_arrive }
 import ./search { Search, has_no_shortcut, is_loop }
 import ./senders { Senders, would_strand }
 
+// A sort costs about as much as a few visits to each node. By waiting until searches have made this
+// many for each, a round spends little on sorts that turn out not to help.
+const visits_before_sort = 16
+
 pub type Schedule {
   pub readonly graphs: Graphs,
   pub readonly rounds: List<List<Size>>,
@@ -14,10 +19,15 @@ pub type Schedule {
   pub readonly stages: List<Stage>,
   search: Search,
   senders: Senders,
+  ordering: Ordering,
+  // What this round's searches may spend before the next sort. One that finds a loop isn't counted,
+  // since no sort could have saved it.
+  visits_left: Int,
 }
   claim @stages == stages_during(@graphs, @rounds, @open_round)
   claim every_round_is_safe(@graphs, @rounds) and is_safe(@graphs, @stages)
   claim @search.suits(@graphs) and @senders.suits(@graphs, @stages)
+  claim @ordering.suits(@graphs, @stages) and @visits_left >= 0
   // A node that has left the waiting stage is listed once, and no other is listed.
   claim every node in 0..@stages.size {
     times_changed(@rounds, node) + @open_round.count(member => member == node)
@@ -45,6 +55,8 @@ pub fn Schedule.new(take graphs: Graphs) -> Schedule {
   Schedule {
     search: Search(graphs),
     senders: Senders(graphs),
+    ordering: Ordering.unsorted(),
+    visits_left: visits_before_sort * stages.size,
     graphs,
     rounds: [],
     open_round: [],
@@ -52,8 +64,10 @@ pub fn Schedule.new(take graphs: Graphs) -> Schedule {
   }
 }
 
-// Adds a node's change to the open round, or else returns what's in its way.
-pub fn Schedule.try_add(edit self, node: Size) -> Obstacle? {
+// Adds a node's change to the open round, or else returns what's in its way. `upcoming` has the
+// entries that will be tried next in this round, and only affects speed. A sort clears them up to
+// the next that doesn't fit, so a round takes linear time, and that again for each that's refused.
+pub fn Schedule.try_add(edit self, node: Size, upcoming: [Size]) -> Obstacle? {
   proved require node < @stages.size and @stages[node] == :waiting and @graphs.differ_at(node)
   spec joined = (old @stages).with_item_at(node, :changing)
 
@@ -80,9 +94,19 @@ pub fn Schedule.try_add(edit self, node: Size) -> Obstacle? {
   }
 
   proof senders.joins_without_stranding(@graphs, @stages, node)
-  if @search.find_loop(@graphs, @stages, node) is some(cycle) { return :loops(cycle) }
+  if not @ordering.admits(@graphs, proof_only(@stages), node) {
+    if @search.find_loop(@graphs, @stages, node) is some(cycle) { return :loops(cycle) }
+    @ordering = Ordering.unsorted()  // An order that didn't admit this change no longer holds.
+    @visits_left -= @search.visits
+  }
+
   @stages[node] = :changing
   @open_round.push(node)
+  if @visits_left < 0 {
+    @ordering = Ordering.sorted(@graphs, @stages, upcoming)
+    @visits_left = visits_before_sort * @stages.size
+  }
+
   none
 }
 
@@ -111,6 +135,7 @@ pub fn Schedule.end_round(edit self) {
     if can_occur(@graphs, @stages, hops) { can_occur(@graphs, during, hops) }
   }
 
+  @visits_left = visits_before_sort * @stages.size
   @rounds.push(replace(edit @open_round, []))
   prove every r in 0..@rounds.size { @rounds[..r] == (old @rounds)[..r] }
 }

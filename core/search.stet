@@ -15,6 +15,8 @@ pub type Search {
   // A node has been seen if its mark is the current search's number, so nothing needs clearing.
   marks: List<Int>,
   number: Int,
+  // How many nodes the latest search stepped to.
+  pub readonly visits: Size,
 }
   claim every node in 0..@marks.size { @marks[node] <= @number }
 
@@ -31,7 +33,12 @@ spec fn never_climbs(graphs: Graphs, levels: [u32]) -> Bool {
 pub fn Search.new(graphs: Graphs) -> Search {
   claim result.suits(graphs)
 
-  Search { levels: find_levels(graphs), marks: List.filled(graphs.node_count() + 2, 0), number: 0 }
+  Search {
+    levels: find_levels(graphs),
+    marks: List.filled(graphs.node_count() + 2, 0),
+    number: 0,
+    visits: 0,
+  }
 }
 
 // The levels are the strongly connected components of the two graphs together.
@@ -103,6 +110,7 @@ pub fn Search.find_loop(edit self, graphs: Graphs, stages: [Stage], node: Size) 
   start = graphs.new_hops[node]
   floor = @levels[node]
   @number += 1
+  @visits = 0
   @marks[start] = @number
   var path: List<Size> = [start]
   while path.last() is some(last) {
@@ -128,6 +136,7 @@ pub fn Search.find_loop(edit self, graphs: Graphs, stages: [Stage], node: Size) 
     proof never_steps_back(graphs, stages, path)
     if @next_step(graphs, stages, last, floor) is some(next) {
       @marks[next] = @number
+      @visits += 1
       path.push(next)
     } else {
       _ = path.pop()

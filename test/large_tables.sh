@@ -14,3 +14,6 @@ timeout 10 "$scratch/bench" relays 1000000
 timeout 10 "$scratch/bench" spokes 200000 urgent | grep '^1 round,'
 timeout 10 "$scratch/bench" site 400000 urgent | grep '^3 rounds'
 timeout 10 "$scratch/bench" tiers 400000 urgent | grep '^2 rounds'
+
+# And so does a plan of very many rounds.
+timeout 10 "$scratch/bench" reversal 10000 | grep '^10,000 rounds'

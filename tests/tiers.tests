@@ -74,3 +74,11 @@ test "a change that's left out after a very long round is found in time" {
   set_time_limit(60s)
   expect verdict(tiered(), [from_tier(2) + ["edge"]]) == "hub has to change, but isn't in the plan"
 }
+
+// This would take an hour if every round began with a pass over the whole table.
+test "a plan with a round for each node is audited in time" {
+  set_time_limit(60s)
+  rounds: List<List<Text>> =
+    (from_tier(2).reversed() + ["edge", "hub"]).map(node => List.filled(1, node))
+  expect tiered().audit(rounds) is none
+}
