@@ -14,6 +14,7 @@
 8. With an empty list of urgent nodes, I get exactly the plan that I get with no list.
 9. Calling a node urgent never adds a change to the plan, or drops one.
 10. No order of my maps, list or rounds makes a large table slow to plan when only a handful of changes wait, or slow to audit when the plan has only a handful of rounds.
+11. Under a plan that passes an audit, a packet that's in flight during only one round never reaches an absent node, or passes a node twice.
 
 ## Other rules
 - Nodes have an order. With one destination it's the old map's. With whole tables it goes by each node's first mention among the old map's keys, the old destinations, the new map's keys and the new destinations. A destination that points at itself is one of its map's keys.

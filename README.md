@@ -22,7 +22,11 @@ switch b
 round 1 loops if b changes first: a -> b -> a
 ```
 
-**Wait until all of a round's changes have landed before you start the next.** The guarantee is about the graph at each instant, so a packet that's in flight across several rounds may still pass a node twice. demo/main.stet is a slightly longer example.
+demo/main.stet is a slightly longer example.
+
+**After each round, wait until all of its changes have landed, and then let the traffic that's in flight drain, before you start the next.** Waiting for the changes alone can lose packets, since one that's in flight across rounds may reach a node that has left, or pass a node twice. Say that ann turns from bob to cy in one round, and bob leaves in the next. A packet that she sends just before her change lands can reach bob after he has gone.
+
+Draining means waiting until each packet that was on its way when the round's last change landed has arrived. New traffic can keep flowing. Every packet is then in flight during at most one round, so it **never reaches an absent node or passes a node twice**. That holds for any plan that passes an audit, as all of this package's plans do.
 
 | Call | What it does |
 |-|-|
@@ -156,8 +160,10 @@ The order starts with any urgent nodes, by their first mention in the list. With
 - A loop really forms once the earlier rounds and just the changes in `landed` have landed. Its `cycle` lists each node once, and ends with the wrong entry.
 - A loop's `landed` has at least one change, and lists each once, in the cycle's order. All of them are needed: no smaller set of them makes any loop.
 
+**Packets in flight:** Under a plan that passes an audit, a packet that's in flight during only one round never reaches an absent node or passes a node twice, whenever that round's changes land.
+
 **Where the proofs stop:**
-- They're about the graph at each instant. A packet that's in flight across rounds may still pass a node twice, or reach one that has just left.
+- They're about one round at a time. A packet that's in flight across rounds may still pass a node twice, or reach one that has just left, so letting traffic drain is up to you.
 - They're checked for three types of node, which proved.stet lists: Int, Text, and a record of a Text and an Int. Other types run the same code, with no proof here.
 - They say nothing of time or memory, and don't rule out a panic.
 - They assume the claims of Stet's standard library and its graph library. They also rely on the order in which the graph library numbers components. Every plan and audit checks that order before it uses it, and panics if it's wrong.

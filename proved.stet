@@ -6,11 +6,14 @@ import ./core/planner { every_round_is_in_order, with_only_lower }
 import ./core/rollout {
   Graphs, can_occur, changes_each_once, every_round_is_safe, is_safe, stages_during, times_changed,
 }
-import ./core/routes { Steps, arrives_within }
+import ./core/routes { Steps, arrives_within, has_no_repeats }
 import ./core/tables { stands_for_table }
 import ./reroute { Flaw, Migration, Stranding }
 
-part core/proofs/proved, core/proofs/proved_tables, core/proofs/proved_urgent
+part core/proofs/proved
+part core/proofs/proved_packets
+part core/proofs/proved_tables
+part core/proofs/proved_urgent
 
 pub data Port { device: Text, slot: Int }
 
@@ -165,6 +168,7 @@ fn table_audit_is_right<Node: Key + Copy + Owned>(
   rounds: [List<Node>],
 ) -> Flaw<Node>? {
   claim if succeeds and result is none { is_harmless(before, after, rounds) }
+  claim if succeeds and result is none { protects_packets(before, after, rounds) }
   claim if succeeds and result is some(:strands(state)) { can_happen(before, after, rounds, state) }
 
   migration =
@@ -172,6 +176,9 @@ fn table_audit_is_right<Node: Key + Copy + Owned>(
   verdict = migration.audit(rounds)
   if verdict is none {
     proof sound_plan_is_harmless(migration.nodes, migration.graphs, before, after, rounds)
+    proof table_has_hops(migration.nodes, migration.graphs.old_hops, before)
+    proof table_has_hops(migration.nodes, migration.graphs.new_hops, after)
+    proof safe_rounds_protect_packets(migration.nodes, migration.graphs, before, after, rounds)
   }
 
   if verdict is some(:strands(state)) {
@@ -350,4 +357,98 @@ spec fn urgent_lead<Node: Key + Copy + Owned>(urgent: [Node], round: [Node]) -> 
       }
     }
   }
+}
+
+pub fn holds_for_int_packets(
+  destination: Int,
+  old_hops: Map<Int, Int>,
+  new_hops: Map<Int, Int>,
+  rounds: [List<Int>],
+) -> Bool {
+  audit_protects_packets(destination, old_hops, new_hops, rounds) is none
+}
+
+pub fn holds_for_text_packets(
+  destination: Text,
+  old_hops: Map<Text, Text>,
+  new_hops: Map<Text, Text>,
+  rounds: [List<Text>],
+) -> Bool {
+  audit_protects_packets(destination, old_hops, new_hops, rounds) is none
+}
+
+pub fn holds_for_record_packets(
+  destination: Port,
+  old_hops: Map<Port, Port>,
+  new_hops: Map<Port, Port>,
+  rounds: [List<Port>],
+) -> Bool {
+  audit_protects_packets(destination, old_hops, new_hops, rounds) is none
+}
+
+// The harm that must never happen to a packet, though changes land while it's on its way.
+// `table_audit_is_right` claims the same of whole tables.
+fn audit_protects_packets<Node: Key + Copy + Owned>(
+  destination: Node,
+  old_hops: Map<Node, Node>,
+  new_hops: Map<Node, Node>,
+  rounds: [List<Node>],
+) -> Flaw<Node>? {
+  spec before = Table<Node> { destinations: [destination], hops: old_hops }
+  spec after = Table<Node> { destinations: [destination], hops: new_hops }
+
+  claim if succeeds and result is none { protects_packets(before, after, rounds) }
+
+  migration = Migration<Node>(destination, old_hops, new_hops)
+  verdict = migration.audit(rounds)
+  if verdict is none {
+    proof graph_has_hops(migration.nodes, migration.graphs.old_hops, before)
+    proof graph_has_hops(migration.nodes, migration.graphs.new_hops, after)
+    proof safe_rounds_protect_packets(migration.nodes, migration.graphs, before, after, rounds)
+  }
+
+  verdict
+}
+
+// Whether a packet that's in flight during only one round never passes a node twice, and is never
+// sent to one that's absent at any time in that round.
+spec fn protects_packets<Node: Key + Copy + Owned>(
+  before: Table<Node>,
+  after: Table<Node>,
+  rounds: [List<Node>],
+) -> Bool {
+  every r in 0..rounds.size {
+    every path: List<Node> {
+      if is_flight(before, after, rounds[..r], rounds[r], path) {
+        has_no_repeats(path) and every i in 1..path.size {
+          not may_have_role(before, after, rounds[..r], rounds[r], path[i], :absent)
+        }
+      }
+    }
+  }
+}
+
+// Whether a packet could pass these nodes during the round, finding each one changed or not.
+spec fn is_flight<Node: Key + Copy + Owned>(
+  before: Table<Node>,
+  after: Table<Node>,
+  earlier: [List<Node>],
+  round: [Node],
+  path: [Node],
+) -> Bool {
+  every i in 1..path.size {
+    may_have_role(before, after, earlier, round, path[i - 1], :forwards(path[i]))
+  }
+}
+
+spec fn may_have_role<Node: Key + Copy + Owned>(
+  before: Table<Node>,
+  after: Table<Node>,
+  earlier: [List<Node>],
+  round: [Node],
+  node: Node,
+  role: Role<Node>,
+) -> Bool {
+  if earlier.any(landed => landed.has(node)) { return role == role_in(after, node) }
+  role == role_in(before, node) or (round.has(node) and role == role_in(after, node))
 }

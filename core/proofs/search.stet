@@ -202,3 +202,30 @@ proof fn detour_arrives(a: [Size], b: [Size], moved: Int, walk: [Size], region: 
 
   redirect_arrives(a, b, moved, range_list(0, region.size).map(n => region[n] or walk.has(n)))
 }
+
+// In a safe round, possible steps never come back to a node, even if no one state has them all.
+pub proof fn walk_is_path(graphs: Graphs, stages: [Stage], walk: [Size]) {
+  require is_safe(graphs, stages)
+  require every i in 1..walk.size { may_step(graphs, stages, walk[i - 1], walk[i]) }
+  claim is_path(graphs, stages, walk)
+  decreases walk.size
+
+  if walk.size > 1 {
+    walk_is_path(graphs, stages, walk[..walk.size - 1])
+    never_steps_back(graphs, stages, walk[..walk.size - 1])
+  }
+}
+
+// If a node can be a hop at some time in a safe round, it's present for all of that round.
+pub proof fn hop_stays_present(graphs: Graphs, stages: [Stage], node: Size, hop: Size) {
+  require is_safe(graphs, stages), may_step(graphs, stages, node, hop), node != hop
+  claim not may_step(graphs, stages, hop, stages.size + 1)
+
+  if may_step(graphs, stages, hop, stages.size + 1) {
+    hops = range_list(0, stages.size)
+      .map(n => hop_along(graphs, stages, [node, hop, Size(stages.size + 1)], n))
+    prove can_occur(graphs, stages, hops)
+    prove is_absent(hops, hops[node])
+    routes.dead_ends_never_arrive(hops)
+  }
+}
