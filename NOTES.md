@@ -1,7 +1,7 @@
 # Notes
 
 ## Open questions about the spec
-- What should happen to an urgent change that can't safely go in the first round? The ticket "Urgent nodes go first" says that they all go there, but one may need another change to land first, or may clash with another that's urgent. Rules 1 and 4 outrank the ticket, so it waits for the first round that has room for it, and the request doesn't fail. The ordinary changes that it waits for aren't hurried.
+None.
 
 ## Rules that must always hold
 1. Whichever of a round's changes have landed, no node forwards to an absent one, and every node that's present reaches a destination.

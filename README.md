@@ -72,7 +72,7 @@ change /a and /old
 round 1 strands traffic if /a changes first: /a -> /new, which is absent
 ```
 
-**Midway, traffic may arrive at a destination that's neither its old nor its new one.** Any destination counts as safe. Say that `a -> b -> p` becomes `a -> p` and `b -> q`. Both changes share a round, and if b's lands first, a's traffic arrives at q.
+**Midway, traffic may arrive at a destination that's neither its old nor its new one.** Any destination counts as safe, so an audit doesn't report it. Say that `a -> b -> p` becomes `a -> p` and `b -> q`. Both changes share a round, and if b's lands first, a's traffic arrives at q.
 
 ### Routers' tables
 A router has a next hop for each destination, so make a node for each pair of a router and a destination. A pair forwards to the next router's pair for the same destination, and the pair of the router that delivers it is a destination. One plan then covers all of the tables in shared rounds. No hop leads to another destination's pairs, so traffic can't arrive at the wrong one.
@@ -128,7 +128,13 @@ zz isn't in the graphs
 
 The urgent changes head the first round, in the list's order, and the others are fitted around them. A node that's listed twice counts at its first mention, and one that has nothing to change is ignored. An `UnknownNode`'s `node` is the first name in the list that's in neither graph.
 
-**An urgent change still waits if it could loop or strand traffic,** alone or with the urgent ones before it. It's then tried ahead of the ordinary changes in each later round, but those that it waits for aren't hurried. To see whether it had to wait, look for it in the first round.
+**An urgent change still waits if it could loop or strand traffic,** alone or with the urgent ones before it. It's then tried ahead of the ordinary changes in each later round, but those that it waits for aren't hurried. The request doesn't fail or warn, so to see whether it had to wait, look for it in the first round.
+
+**A list can make a plan worse,** in two ways:
+- It can add many rounds. In one graph of 39 changes, a list turns 2 rounds into 20, and a larger graph can fare worse.
+- It can delay an urgent node, even its own first one. Say that `d -> b -> c -> gateway` and `a -> c` become `b -> a -> d -> gateway` and `c -> a`. With no list, c changes in round 2. With the list `["c", "b"]`, it changes in round 3.
+
+So compare `plan_urgent(urgent)` with `plan()` before you start, by how many rounds each has and when your urgent nodes change, and use the better one.
 
 ## What's proved
 These hold for graphs of any size, and both ways of making a migration.

@@ -58,7 +58,9 @@ test "a destination is retired" {
 }
 
 test "any destination will do, even one that's neither a node's old one nor its new one" {
-  expect tables("p q | a>b b>p", "p q | a>p b>q").plan() == [["a", "b"]]
+  change = tables("p q | a>b b>p", "p q | a>p b>q")
+  expect change.plan() == [["a", "b"]]
+  expect verdict(change, [["b"], ["a"]]) == "passed"
 }
 
 test "a name is unknown only if it's absent from both graphs" {

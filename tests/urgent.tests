@@ -79,3 +79,27 @@ test "a very long list is planned in time" {
   urgent = nodes.reversed()
   expect Migration<Text>("gw", old_hops, new_hops).plan_urgent(urgent) == [urgent]
 }
+
+test "a list can turn 2 rounds into 20" {
+  xs = List.filled_by(20, at => "x{at + 1}")
+  ys = List.filled_by(19, at => "y{at + 1}")
+  var old_hops = "x1>gw", new_hops = ""
+  for i in 2..=20 { old_hops += " x{i}>x{i - 1}" }
+  for i in 1..=19 {
+    old_hops += " y{i}>gw"
+    new_hops += "x{i}>y{i} y{i}>x{i + 1} "
+  }
+
+  change = migration(old_hops, new_hops + "x20>gw")
+  expect change.plan() == [xs, ys]
+
+  var rounds: List<List<Text>> = [ys + ["x20"]]
+  for i in reverse 1..=19 { rounds.push(["x{i}"]) }
+  expect change.plan_urgent(ys) == rounds
+}
+
+test "a list can make its own first node land later" {
+  change = migration("a>c b>c c>gw d>b", "a>d b>a c>a d>gw")
+  expect change.plan() == [["a", "d"], ["b", "c"]]
+  expect change.plan_urgent(["c", "b"]) == [["b", "d"], ["a"], ["c"]]
+}
