@@ -177,7 +177,7 @@ fn table_audit_is_right<Node: Key + Copy + Owned>(
   if verdict is none {
     proof sound_plan_is_harmless(migration.nodes, migration.graphs, before, after, rounds)
     proof table_has_hops(migration.nodes, migration.graphs.old_hops, before)
-    proof table_has_hops(migration.nodes, migration.graphs.new_hops, after)
+    proof table_has_hops(migration.nodes, migration.graphs.new_hops, after)  // It takes both.
     proof safe_rounds_protect_packets(migration.nodes, migration.graphs, before, after, rounds)
   }
 
@@ -403,7 +403,7 @@ fn audit_protects_packets<Node: Key + Copy + Owned>(
   verdict = migration.audit(rounds)
   if verdict is none {
     proof graph_has_hops(migration.nodes, migration.graphs.old_hops, before)
-    proof graph_has_hops(migration.nodes, migration.graphs.new_hops, after)
+    proof graph_has_hops(migration.nodes, migration.graphs.new_hops, after)  // It takes both.
     proof safe_rounds_protect_packets(migration.nodes, migration.graphs, before, after, rounds)
   }
 

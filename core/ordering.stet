@@ -106,7 +106,6 @@ fn Sort.new(graphs: Graphs, stages: [Stage]) -> Sort {
   size = stages.size + 2
   var steps = List<Size?>.filled(2 * size, none), counts = List.filled(size, Size(0))
   for node, stage in stages {
-    invariant steps.size == 2 * size and every step in steps { (step else 0) < size }
     invariant every n in 0..node {
       (stages[n] == :changed or steps[2 * n] == graphs.old_hops[n])
         and (stages[n] == :waiting or steps[2 * n + 1] == graphs.new_hops[n])
@@ -138,7 +137,6 @@ fn Sort.place_free_nodes(edit self) {
   claim terminates
 
   while @free.pop() is some(node) {
-    invariant @still_respects(old self)
     decreases @free.size + @steps.count(step => step is not none)
 
     @places[node] = @placed_count

@@ -93,7 +93,6 @@ proof fn flight_is_safe<Node: Key + Copy + Owned>(
   prove every i in 1..path.size {
     not may_have_role(before, after, earlier, round, path[i], :absent)
   } by {
-    changed_by_name(nodes, earlier, walk[i])
     search.hop_stays_present(graphs, stages, walk[i - 1], walk[i])
   }
 }

@@ -225,7 +225,6 @@ pub proof fn hop_stays_present(graphs: Graphs, stages: [Stage], node: Size, hop:
     hops = range_list(0, stages.size)
       .map(n => hop_along(graphs, stages, [node, hop, Size(stages.size + 1)], n))
     prove can_occur(graphs, stages, hops)
-    prove is_absent(hops, hops[node])
-    routes.dead_ends_never_arrive(hops)
+    prove is_absent(hops, hops[node])  // So that state would strand traffic.
   }
 }
