@@ -8,10 +8,6 @@ import ./routes { all_arrive }
 import ./search { Search, has_no_shortcut, is_loop }
 import ./senders { Senders, would_strand }
 
-// A sort costs about as much as a few visits to each node. By waiting until searches have made this
-// many for each, a round spends little on sorts that turn out not to help.
-const visits_before_sort = 16
-
 pub type Schedule {
   pub readonly graphs: Graphs,
   pub readonly rounds: List<List<Size>>,
@@ -20,6 +16,7 @@ pub type Schedule {
   search: Search,
   senders: Senders,
   ordering: Ordering,
+  sort_count: Size,
   // What this round's searches may spend before the next sort. One that finds a loop isn't counted,
   // since no sort could have saved it.
   visits_left: Int,
@@ -56,12 +53,20 @@ pub fn Schedule.new(take graphs: Graphs) -> Schedule {
     search: Search(graphs),
     senders: Senders(graphs),
     ordering: Ordering.unsorted(),
-    visits_left: visits_before_sort * stages.size,
+    sort_count: 0,
+    visits_left: visits_before_sort(graphs, 0),
     graphs,
     rounds: [],
     open_round: [],
     stages,
   }
+}
+
+// A sort costs about as much as a few visits to each node. The first ones come soon, since they're
+// all that it takes if few changes wait. If many do, each sort helps less, so the gap grows until
+// sorts are a small part of the time.
+fn visits_before_sort(graphs: Graphs, sort_count: Size) -> Size {
+  graphs.node_count() * min(sort_count + 1, 32) / 2
 }
 
 // Adds a node's change to the open round, or else returns what's in its way. `upcoming` has the
@@ -104,7 +109,8 @@ pub fn Schedule.try_add(edit self, node: Size, upcoming: [Size]) -> Obstacle? {
   @open_round.push(node)
   if @visits_left < 0 {
     @ordering = Ordering.sorted(@graphs, @stages, upcoming)
-    @visits_left = visits_before_sort * @stages.size
+    @sort_count += 1
+    @visits_left = visits_before_sort(@graphs, @sort_count)
   }
 
   none
@@ -135,7 +141,7 @@ pub fn Schedule.end_round(edit self) {
     if can_occur(@graphs, @stages, hops) { can_occur(@graphs, during, hops) }
   }
 
-  @visits_left = visits_before_sort * @stages.size
+  @visits_left = visits_before_sort(@graphs, @sort_count)
   @rounds.push(replace(edit @open_round, []))
   prove every r in 0..@rounds.size { @rounds[..r] == (old @rounds)[..r] }
 }
