@@ -179,13 +179,19 @@ Only tested: the messages, which defect is reported if a graph has several, and 
 The tests also compare the package with a model that tries every subset, and expect its exact plan and its first flaw. They do so, for both ways, on all pairs of graphs with up to four nodes for plans and three for audits, and on random larger ones, where records have to get the same answers as numbers. Urgent nodes are compared too, with every list of three names on graphs of three nodes, and with random lists on larger ones.
 
 ## Speed
-Memory is linear in the number of nodes. Time depends on the largest *tangle*: a set of nodes that can all reach each other by a mix of old and new hops, which is a strongly connected component of the two graphs together. If tangles stay small, time is linear in the number of nodes. That holds however many join or leave, as long as routes are short. In a large tangle, a single round can take quadratic time, and there can be a round for each node, so **planning takes cubic time at worst**.
+Memory is linear in the number of nodes. In any order of the maps, the urgent list and the rounds:
+- **Planning is quick if few changes have to wait.** A round takes linear time at most, and that again for each change that has to wait. Tables of 400,000 nodes in which up to ten wait took under 3 s.
+- **An audit is quick if the plan has few rounds,** whether it passes or not. Each round takes linear time at most.
 
-Short cycles don't make a tangle small, since they can link up. A reversed chain has only cycles of two nodes, but it's all one tangle, and takes quadratic time. So does a long route whose nodes all join or all leave, since that needs a round for each.
+If many changes wait, time depends on the largest *tangle*: a set of nodes that can all reach each other by a mix of old and new hops, which is a strongly connected component of the two graphs together. If tangles stay small, time is linear in the number of nodes. That holds however many join or leave, as long as routes are short. In a large tangle, a single round can take quadratic time, and there can be a round for each node, so planning takes cubic time at worst.
 
-A list of urgent nodes costs one lookup for each name, and these bounds hold with any list. But in a large tangle, time depends on the order in which changes are tried, so a list can make it faster or slower, just as reordering the maps would. One tangle with a route of 40,000 hops took 3 ms with no list, and 3 s with every node listed last first.
+**Planning can take minutes even if all routes are short.** Two unrelated random trees have routes of only tens of hops, but they make a large tangle in which thousands of changes wait. They took one to two minutes to plan at 200,000 nodes, and over ten at 400,000.
 
-None of that is proved. bench/main.stet measured these:
+Nor do short cycles make a tangle small, since they can link up. A reversed chain has only cycles of two nodes, but it's all one tangle, and takes quadratic time. So does a long route whose nodes all join or all leave, since that needs a round for each.
+
+A list of urgent nodes costs one lookup for each name, and these bounds hold with any list. But a list can change how many changes wait, just as reordering the maps can, and so make planning faster or slower.
+
+None of that is proved. bench/tangles.stet tests the two rules at the top, and bench/main.stet measured these, which take longer on a busy machine:
 
 | Migration | Nodes | Rounds | Plan | Audit |
 |-|-:|-:|-:|-:|
@@ -193,12 +199,14 @@ None of that is proved. bench/main.stet measured these:
 | Local changes all along a chain | 1,000,000 | 2 | 0.23 s | 0.05 s |
 | A chain that's reversed in sections of 100 | 100,000 | 100 | 0.08 s | 0.02 s |
 | | 1,000,000 | 100 | 0.9 s | 0.3 s |
-| One random tree to another | 10,000 | 3 | 0.03 s | 0.03 s |
-| | 100,000 | 4 | 11 s | 9 s |
+| One random tree to another | 10,000 | 3 | 0.05 s | 0.001 s |
+| | 100,000 | 4 | 16 s | 0.02 s |
+| | 200,000 | 4 | 120 s | 0.07 s |
 | A chain that's reversed | 10,000 | 10,000 | 0.7 s | 0.15 s |
-| | 100,000 | 100,000 | 62 s | 18 s |
+| | 100,000 | 100,000 | 63 s | 16 s |
 | Half of a chain is reversed, and the rest waits to send through it | 1,000 | 501 | 0.12 s | 0.001 s |
-| | 8,000 | 4,001 | 57 s | 0.07 s |
+| | 8,000 | 4,001 | 61 s | 0.03 s |
 | Whole tables, in which every page of a site is renamed | 1,000,000 | 3 | 0.4 s | 0.05 s |
 | Whole tables, in which all of a random tree leaves, and another joins | 1,000,000 | 30 | 0.3 s | 0.06 s |
 | Nodes bypass their hub, and all are urgent | 1,000,000 | 1 | 0.2 s | 0.03 s |
+| 40 tiers in a large tangle, with one change that waits, and all are urgent, last first | 400,002 | 2 | 0.2 s | 0.06 s |
