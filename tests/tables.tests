@@ -18,6 +18,14 @@ test "a redirect is turned around" {
     == "round 1 loops if /v1 changes first: /v2 -> /v1 -> /v2"
 }
 
+test "a destination that points at itself can't turn toward one that's still joining" {
+  change = tables("p | a>p p>p", "q | a>q p>q")
+  expect change.plan() == [["q"], ["a", "p"]]
+  expect verdict(change, [["q", "p", "a"]])
+    == "round 1 strands traffic if p changes first: p -> q, which is absent"
+  expect verdict(change, [["q"], [], ["p"], [], ["a"]]) == "passed"
+}
+
 test "one node replaces another" {
   change = tables("boss | ann>bob bob>boss", "boss | ann>cy cy>boss")
   expect change.plan() == [["cy"], ["ann"], ["bob"]]
@@ -45,6 +53,11 @@ test "a graph may be empty" {
   expect tables("|", "gw | a>b b>gw").plan() == [["gw"], ["b"], ["a"]]
   expect tables("gw | a>b b>gw", "|").plan() == [["a"], ["b"], ["gw"]]
   expect tables("|", "|").plan() == []
+}
+
+test "if both graphs are empty, a plan with no rounds passes, and any name is unknown" {
+  expect verdict(tables("|", "|"), []) == "passed"
+  expect verdict(tables("|", "|"), [["a"]]) == "a isn't in the graphs"
 }
 
 test "a destination is retired" {

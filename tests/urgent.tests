@@ -1,6 +1,6 @@
 // Plans in which some nodes are urgent.
 import reroute { Migration, UnknownNode }
-import ./helpers { migration, tables }
+import ./helpers { migration, tables, verdict }
 
 // The changes to a and b can't share a round, though either could go first.
 fn rivals() -> Migration<Text> { migration("a>gw b>gw c>b", "a>c b>a c>gw") }
@@ -43,6 +43,11 @@ test "the first name that's in neither graph fails the request" {
   expect refusal(tables("p |", "q |"), ["p", "q", "zz"]) == "zz isn't in the graphs"
 }
 
+test "if both graphs are empty, only an empty list is accepted" {
+  expect refusal(tables("|", "|"), ["a"]) == "a isn't in the graphs"
+  expect tables("|", "|").plan_urgent([]) == []
+}
+
 fn retirement() -> Migration<Text> { tables("p q | b>p a>p c>q", "q r | a>q b>r c>q") }
 
 test "nodes of whole tables can be urgent" {
@@ -56,6 +61,13 @@ test "of two urgent changes that would loop together, the later in the list wait
 
 test "an urgent change that would strand traffic waits" {
   expect retirement().plan_urgent(["p", "b"]) == [["a", "r"], ["b"], ["p"]]
+}
+
+test "a route is taken down from its start, even if its end is more urgent" {
+  change = tables("gw | a>b b>c c>gw", "gw | a>gw")
+  expect change.plan_urgent(["c", "b"]) == [["a"], ["b"], ["c"]]
+  expect verdict(change, [["a"], ["b", "c"]])
+    == "round 2 strands traffic if c changes first: b -> c, which is absent"
 }
 
 // The old nodes all wait for their new hops to join, and then a and b can't share a round.
