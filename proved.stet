@@ -59,67 +59,24 @@ fn plan_delivers_traffic<Node: Key + Copy + Owned>(
   old_hops: Map<Node, Node>,
   new_hops: Map<Node, Node>,
 ) -> List<List<Node>> {
-  claim if succeeds { always_delivers(destination, old_hops, new_hops, result) }
+  spec before = Table<Node> { destinations: [destination], hops: old_hops }
+  spec after = Table<Node> { destinations: [destination], hops: new_hops }
+
+  claim if succeeds { is_harmless(before, after, result) }
+
+  // No node joins or leaves, so none is let off for being absent.
+  claim if succeeds {
+    every node: Node {
+      (role_in(before, node) is :absent) == (role_in(after, node) is :absent)
+    }
+  }
 
   migration = Migration<Node>(destination, old_hops, new_hops)
   rounds = migration.plan()
-  proof safe_rounds_deliver(migration.nodes, migration.graphs, old_hops, new_hops, rounds)
+  proof graph_has_roles(migration.nodes, migration.graphs.old_hops, before)
+  proof graph_has_roles(migration.nodes, migration.graphs.new_hops, after)
+  proof sound_plan_is_harmless(migration.nodes, migration.graphs, before, after, rounds)
   rounds
-}
-
-spec fn always_delivers<Node: Key + Copy + Owned>(
-  destination: Node,
-  old_hops: Map<Node, Node>,
-  new_hops: Map<Node, Node>,
-  rounds: [List<Node>],
-) -> Bool {
-  every r in 0..rounds.size {
-    every hops: Map<Node, Node> {
-      if is_partial_state(old_hops, new_hops, rounds[..r], rounds[r], hops) {
-        every node, _ in old_hops { reaches(destination, hops, node) }
-      }
-    }
-  }
-}
-
-// Whether `hops` is the graph once the earlier rounds have landed, and any part of this one.
-spec fn is_partial_state<Node: Key + Copy + Owned>(
-  old_hops: Map<Node, Node>,
-  new_hops: Map<Node, Node>,
-  earlier: [List<Node>],
-  round: [Node],
-  hops: Map<Node, Node>,
-) -> Bool {
-  every node, _ in old_hops {
-    if earlier.any(landed => landed.has(node)) {
-      hops.get(node) == new_hops.get(node)
-    } else {
-      hops.get(node) == old_hops.get(node)
-        or (round.has(node) and hops.get(node) == new_hops.get(node))
-    }
-  }
-}
-
-spec fn reaches<Node: Key + Copy + Owned>(
-  destination: Node,
-  hops: Map<Node, Node>,
-  node: Node,
-) -> Bool {
-  any steps: Steps { reaches_within(destination, hops, node, steps.count) }
-}
-
-spec fn reaches_within<Node: Key + Copy + Owned>(
-  destination: Node,
-  hops: Map<Node, Node>,
-  node: Node,
-  steps: Int,
-) -> Bool {
-  decreases max(steps, 0)
-
-  node == destination
-    or (steps > 0
-      and hops.get(node) is some(hop)
-      and reaches_within(destination, hops, hop, steps - 1))
 }
 
 pub data Table<Node: Key + Copy + Owned> { destinations: List<Node>, hops: Map<Node, Node> }
@@ -156,6 +113,8 @@ fn table_plan_is_harmless<Node: Key + Copy + Owned>(
 
   migration =
     Migration<Node>.of_tables(before.destinations, before.hops, after.destinations, after.hops)
+  proof table_has_roles(migration.nodes, migration.graphs.old_hops, before)
+  proof table_has_roles(migration.nodes, migration.graphs.new_hops, after)
   rounds = migration.plan()
   proof sound_plan_is_harmless(migration.nodes, migration.graphs, before, after, rounds)
   rounds
@@ -173,11 +132,11 @@ fn table_audit_is_right<Node: Key + Copy + Owned>(
 
   migration =
     Migration<Node>.of_tables(before.destinations, before.hops, after.destinations, after.hops)
+  proof table_has_roles(migration.nodes, migration.graphs.old_hops, before)
+  proof table_has_roles(migration.nodes, migration.graphs.new_hops, after)
   verdict = migration.audit(rounds)
   if verdict is none {
     proof sound_plan_is_harmless(migration.nodes, migration.graphs, before, after, rounds)
-    proof table_has_hops(migration.nodes, migration.graphs.old_hops, before)
-    proof table_has_hops(migration.nodes, migration.graphs.new_hops, after)  // It takes both.
     proof safe_rounds_protect_packets(migration.nodes, migration.graphs, before, after, rounds)
   }
 
@@ -402,8 +361,8 @@ fn audit_protects_packets<Node: Key + Copy + Owned>(
   migration = Migration<Node>(destination, old_hops, new_hops)
   verdict = migration.audit(rounds)
   if verdict is none {
-    proof graph_has_hops(migration.nodes, migration.graphs.old_hops, before)
-    proof graph_has_hops(migration.nodes, migration.graphs.new_hops, after)  // It takes both.
+    proof graph_has_roles(migration.nodes, migration.graphs.old_hops, before)
+    proof graph_has_roles(migration.nodes, migration.graphs.new_hops, after)
     proof safe_rounds_protect_packets(migration.nodes, migration.graphs, before, after, rounds)
   }
 

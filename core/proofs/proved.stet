@@ -1,89 +1,47 @@
+// Ties the caller's names to core's numbers, for either way of making a migration.
 part of proved
 
-proof fn safe_rounds_deliver<Node: Key + Copy + Owned>(
-  nodes: Set<Node>,
-  graphs: Graphs,
-  old_hops: Map<Node, Node>,
-  new_hops: Map<Node, Node>,
-  rounds: [List<Node>],
-) {
-  spec numbered = rounds.map(round => numbers_of(nodes, round))
-
-  require stands_for(nodes, graphs.old_hops, old_hops), stands_for(nodes, graphs.new_hops, new_hops)
-  require every_round_is_safe(graphs, numbered)
-
-  claim always_delivers(nodes.key_at(graphs.node_count()), old_hops, new_hops, rounds)
-
-  prove every r in 0..rounds.size {
-    every hops: Map<Node, Node> {
-      if is_partial_state(old_hops, new_hops, rounds[..r], rounds[r], hops) {
-        every node, _ in old_hops { reaches(nodes.key_at(graphs.node_count()), hops, node) }
-      }
-    }
-  } by {
-    safe_state_delivers(nodes, graphs, old_hops, new_hops, rounds[..r], rounds[r], hops)
-  }
-}
-
-proof fn safe_state_delivers<Node: Key + Copy + Owned>(
-  nodes: Set<Node>,
-  graphs: Graphs,
-  old_hops: Map<Node, Node>,
-  new_hops: Map<Node, Node>,
-  earlier: [List<Node>],
-  round: [Node],
-  hops: Map<Node, Node>,
-) {
-  spec numbered = earlier.map(landed => numbers_of(nodes, landed))
-  spec stages = stages_during(graphs, numbered, numbers_of(nodes, round))
-
-  require stands_for(nodes, graphs.old_hops, old_hops), stands_for(nodes, graphs.new_hops, new_hops)
-  require rollout.is_safe(graphs, stages),
-    is_partial_state(old_hops, new_hops, earlier, round, hops)
-
-  claim every node, _ in old_hops { reaches(nodes.key_at(graphs.node_count()), hops, node) }
-
-  numbers = range_list(0, graphs.node_count()).map(n => hop_number(nodes, hops, n))
-  prove every n in 0..numbers.size { rollout.may_step(graphs, stages, n, numbers[n]) } by {
-    changed_by_name(nodes, earlier, n)
-  }
-
-  prove follows(nodes, numbers, hops)
-  prove every node, _ in old_hops { reaches(nodes.key_at(numbers.size), hops, node) } by {
-    prove every steps: Steps {
-      if arrives_within(numbers, number_of(nodes, node), steps.count) {
-        reaches_within(nodes.key_at(numbers.size), hops, node, steps.count)
-      }
-    } by {
-      arrives_by_name(nodes, numbers, hops, number_of(nodes, node), steps.count)
-    }
-
-    prove routes.arrives(numbers, number_of(nodes, node))
-  }
-}
-
-spec fn hop_number<Node: Key + Copy + Owned>(
-  nodes: Set<Node>,
-  hops: Map<Node, Node>,
-  n: Int,
-) -> Size {
-  if 0 <= n < nodes.size and hops.get(nodes.key_at(n)) is some(hop) {
-    number_of(nodes, hop)
-  } else {
-    0
-  }
-}
-
-spec fn follows<Node: Key + Copy + Owned>(
+// What a node does if this is its hop in `numbers`.
+spec fn role_of_hop<Node: Key + Copy + Owned>(
   nodes: Set<Node>,
   numbers: [Size],
-  hops: Map<Node, Node>,
+  hop: Size,
+) -> Role<Node> {
+  if hop < nodes.size { return :forwards(nodes.key_at(hop)) }
+  if hop == numbers.size { :destination } else { :absent }
+}
+
+// Whether each node does in `numbers` what it does in the table. The one destination that's given
+// to `Migration.new` is the last of `nodes`, and has no hop.
+spec fn has_roles<Node: Key + Copy + Owned>(
+  nodes: Set<Node>,
+  numbers: [Size],
+  table: Table<Node>,
 ) -> Bool {
-  nodes.size == numbers.size + 1 and every n in 0..numbers.size {
-    numbers[n] < nodes.size
-      and hops.get(nodes.key_at(n)) is some(hop)
-      and hop == nodes.key_at(numbers[n])
-  }
+  numbers.size <= nodes.size <= numbers.size + 1
+    and (every n in 0..numbers.size {
+      role_in(table, nodes.key_at(n)) == role_of_hop(nodes, numbers, numbers[n])
+    })
+    and (nodes.size == numbers.size or role_in(table, nodes.key_at(numbers.size)) is :destination)
+    and every node: Node { nodes.has(node) or role_in(table, node) is :absent }
+}
+
+proof fn graph_has_roles<Node: Key + Copy + Owned>(
+  nodes: Set<Node>,
+  numbers: [Size],
+  table: Table<Node>,
+) {
+  require stands_for(nodes, numbers, table.hops), table.destinations == [nodes.key_at(numbers.size)]
+  claim has_roles(nodes, numbers, table)
+}
+
+proof fn table_has_roles<Node: Key + Copy + Owned>(
+  nodes: Set<Node>,
+  numbers: [Size],
+  table: Table<Node>,
+) {
+  require stands_for_table(nodes, numbers, table.destinations, table.hops)
+  claim has_roles(nodes, numbers, table)
 }
 
 proof fn changed_by_name<Node: Key + Copy + Owned>(nodes: Set<Node>, rounds: [List<Node>], n: Int) {
@@ -94,16 +52,12 @@ proof fn changed_by_name<Node: Key + Copy + Owned>(nodes: Set<Node>, rounds: [Li
   claim times >= 0 and (times > 0) == rounds.any(round => round.has(nodes.key_at(n)))
 }
 
-proof fn arrives_by_name<Node: Key + Copy + Owned>(
+proof fn counted_by_name<Node: Key + Copy + Owned>(
   nodes: Set<Node>,
-  numbers: [Size],
-  hops: Map<Node, Node>,
-  n: Int,
-  steps: Int,
+  rounds: [List<Node>],
+  node: Node,
 ) {
-  require follows(nodes, numbers, hops), 0 <= n < nodes.size, arrives_within(numbers, n, steps)
-  claim reaches_within(nodes.key_at(numbers.size), hops, nodes.key_at(n), steps)
-  decreases max(steps, 0)
-
-  if n < numbers.size { arrives_by_name(nodes, numbers, hops, numbers[n], steps - 1) }
+  require nodes.has(node)
+  claim times_changed(rounds.map(round => numbers_of(nodes, round)), number_of(nodes, node))
+    == rounds.sum(round => round.count(entry => entry == node))
 }

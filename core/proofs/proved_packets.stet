@@ -2,42 +2,6 @@ part of proved
 
 import ../search
 
-// Whether `numbers` has all of the table's hops and absences, as it does by either way of
-// numbering.
-spec fn has_hops<Node: Key + Copy + Owned>(
-  nodes: Set<Node>,
-  numbers: [Size],
-  table: Table<Node>,
-) -> Bool {
-  every node: Node {
-    match role_in(table, node) {
-      :destination => true
-      :forwards(hop) => nodes.has(node)
-        and nodes.has(hop)
-        and numbers.get(number_of(nodes, node)) == number_of(nodes, hop)
-      :absent => not nodes.has(node) or routes.is_absent(numbers, number_of(nodes, node))
-    }
-  }
-}
-
-proof fn graph_has_hops<Node: Key + Copy + Owned>(
-  nodes: Set<Node>,
-  numbers: [Size],
-  table: Table<Node>,
-) {
-  require stands_for(nodes, numbers, table.hops), table.destinations == [nodes.key_at(numbers.size)]
-  claim has_hops(nodes, numbers, table)
-}
-
-proof fn table_has_hops<Node: Key + Copy + Owned>(
-  nodes: Set<Node>,
-  numbers: [Size],
-  table: Table<Node>,
-) {
-  require stands_for_table(nodes, numbers, table.destinations, table.hops)
-  claim has_hops(nodes, numbers, table)
-}
-
 proof fn safe_rounds_protect_packets<Node: Key + Copy + Owned>(
   nodes: Set<Node>,
   graphs: Graphs,
@@ -45,7 +9,7 @@ proof fn safe_rounds_protect_packets<Node: Key + Copy + Owned>(
   after: Table<Node>,
   rounds: [List<Node>],
 ) {
-  require has_hops(nodes, graphs.old_hops, before), has_hops(nodes, graphs.new_hops, after)
+  require has_roles(nodes, graphs.old_hops, before), has_roles(nodes, graphs.new_hops, after)
   require every_round_is_safe(graphs, rounds.map(round => numbers_of(nodes, round)))
   claim protects_packets(before, after, rounds)
 
@@ -74,7 +38,7 @@ proof fn flight_is_safe<Node: Key + Copy + Owned>(
   spec numbered = earlier.map(landed => numbers_of(nodes, landed))
   spec stages = stages_during(graphs, numbered, numbers_of(nodes, round))
 
-  require has_hops(nodes, graphs.old_hops, before), has_hops(nodes, graphs.new_hops, after)
+  require has_roles(nodes, graphs.old_hops, before), has_roles(nodes, graphs.new_hops, after)
   require is_safe(graphs, stages), is_flight(before, after, earlier, round, path)
 
   claim has_no_repeats(path)

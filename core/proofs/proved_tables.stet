@@ -1,35 +1,5 @@
 part of proved
 
-// What a node with this role has in a graph of numbers.
-spec fn role_number<Node: Key + Copy + Owned>(nodes: Set<Node>, role: Role<Node>) -> Int {
-  match role {
-    :destination => nodes.size
-    :forwards(hop) => if nodes.has(hop) { number_of(nodes, hop) } else { -1 }
-    :absent => nodes.size + 1
-  }
-}
-
-spec fn has_roles<Node: Key + Copy + Owned>(
-  nodes: Set<Node>,
-  numbers: [Size],
-  table: Table<Node>,
-) -> Bool {
-  numbers.size == nodes.size
-    and (every n in 0..nodes.size {
-      numbers[n] == role_number(nodes, role_in(table, nodes.key_at(n)))
-    })
-    and every node: Node { nodes.has(node) or role_in(table, node) is :absent }
-}
-
-proof fn table_has_roles<Node: Key + Copy + Owned>(
-  nodes: Set<Node>,
-  numbers: [Size],
-  table: Table<Node>,
-) {
-  require stands_for_table(nodes, numbers, table.destinations, table.hops)
-  claim has_roles(nodes, numbers, table)
-}
-
 proof fn sound_plan_is_harmless<Node: Key + Copy + Owned>(
   nodes: Set<Node>,
   graphs: Graphs,
@@ -39,14 +9,11 @@ proof fn sound_plan_is_harmless<Node: Key + Copy + Owned>(
 ) {
   spec numbered = rounds.map(round => numbers_of(nodes, round))
 
-  require stands_for_table(nodes, graphs.old_hops, before.destinations, before.hops)
-  require stands_for_table(nodes, graphs.new_hops, after.destinations, after.hops)
+  require has_roles(nodes, graphs.old_hops, before), has_roles(nodes, graphs.new_hops, after)
   require every_round_is_safe(graphs, numbered), changes_each_once(graphs, numbered)
 
   claim is_harmless(before, after, rounds)
 
-  table_has_roles(nodes, graphs.old_hops, before)
-  table_has_roles(nodes, graphs.new_hops, after)
   prove every node: Node {
     rounds.sum(round => round.count(entry => entry == node))
       == if role_in(before, node) == role_in(after, node) { 0 } else { 1 }
@@ -61,16 +28,6 @@ proof fn sound_plan_is_harmless<Node: Key + Copy + Owned>(
   } by {
     safe_table_delivers(nodes, graphs, before, after, rounds[..r], rounds[r], table)
   }
-}
-
-proof fn counted_by_name<Node: Key + Copy + Owned>(
-  nodes: Set<Node>,
-  rounds: [List<Node>],
-  node: Node,
-) {
-  require nodes.has(node)
-  claim times_changed(rounds.map(round => numbers_of(nodes, round)), number_of(nodes, node))
-    == rounds.sum(round => round.count(entry => entry == node))
 }
 
 proof fn changes_once_by_name<Node: Key + Copy + Owned>(
@@ -106,7 +63,7 @@ proof fn safe_table_delivers<Node: Key + Copy + Owned>(
 
   claim delivers_all(table)
 
-  numbers = range_list(0, nodes.size).map(n => entry_in(nodes, graphs, before, table, n))
+  numbers = range_list(0, graphs.node_count()).map(n => entry_in(nodes, graphs, before, table, n))
   prove every n in 0..numbers.size { rollout.may_step(graphs, stages, n, numbers[n]) } by {
     changed_by_name(nodes, earlier, n)
   }
@@ -150,7 +107,7 @@ proof fn delivers_by_name<Node: Key + Copy + Owned>(
   claim delivers_within(table, nodes.key_at(n), steps)
   decreases max(steps, 0)
 
-  if numbers[n] < numbers.size {
+  if n < numbers.size and numbers[n] < nodes.size {
     delivers_by_name(nodes, numbers, table, numbers[n], steps - 1)
   }
 }
@@ -165,15 +122,12 @@ proof fn stranding_by_name<Node: Key + Copy + Owned>(
 ) {
   spec numbered = rounds.map(round => numbers_of(nodes, round))
 
-  require stands_for_table(nodes, graphs.old_hops, before.destinations, before.hops)
-  require stands_for_table(nodes, graphs.new_hops, after.destinations, after.hops)
+  require has_roles(nodes, graphs.old_hops, before), has_roles(nodes, graphs.new_hops, after)
   require names.knows_all(nodes, rounds)
   require auditor.has_flaw(graphs, numbered, names.number_flaw(nodes, :strands(state)))
 
   claim can_happen(before, after, rounds, state)
 
-  table_has_roles(nodes, graphs.old_hops, before)
-  table_has_roles(nodes, graphs.new_hops, after)
   earlier = rounds[..state.round_index]
   sender = number_of(nodes, state.sender)
   absent = number_of(nodes, state.absent)
@@ -183,7 +137,4 @@ proof fn stranding_by_name<Node: Key + Copy + Owned>(
   changed_by_name(nodes, earlier, sender)
   changed_by_name(nodes, earlier, absent)
   prove rounds[state.round_index].has(state.entry)
-  prove role_number(nodes, role_after(before, after, earlier, state.entry, state.sender)) == absent
-  prove role_number(nodes, role_after(before, after, earlier, state.entry, state.absent))
-    == nodes.size + 1
 }
