@@ -1,6 +1,9 @@
 // Ties the caller's names to core's numbers, for either way of making a migration.
 part of proved
 
+import ../names { number_of }
+import ../rollout { Graphs, times_changed }
+
 // What a node does if this is its hop in `numbers`.
 spec fn role_of_hop<Node: Key + Copy + Owned>(
   nodes: Set<Node>,
@@ -26,22 +29,13 @@ spec fn has_roles<Node: Key + Copy + Owned>(
     and every node: Node { nodes.has(node) or role_in(table, node) is :absent }
 }
 
-proof fn graph_has_roles<Node: Key + Copy + Owned>(
+spec fn stands_for_move<Node: Key + Copy + Owned>(
   nodes: Set<Node>,
-  numbers: [Size],
-  table: Table<Node>,
-) {
-  require stands_for(nodes, numbers, table.hops), table.destinations == [nodes.key_at(numbers.size)]
-  claim has_roles(nodes, numbers, table)
-}
-
-proof fn table_has_roles<Node: Key + Copy + Owned>(
-  nodes: Set<Node>,
-  numbers: [Size],
-  table: Table<Node>,
-) {
-  require stands_for_table(nodes, numbers, table.destinations, table.hops)
-  claim has_roles(nodes, numbers, table)
+  graphs: Graphs,
+  move: Move<Node>,
+) -> Bool {
+  has_roles(nodes, graphs.old_hops, move.before())
+    and has_roles(nodes, graphs.new_hops, move.after())
 }
 
 proof fn changed_by_name<Node: Key + Copy + Owned>(nodes: Set<Node>, rounds: [List<Node>], n: Int) {
@@ -59,5 +53,5 @@ proof fn counted_by_name<Node: Key + Copy + Owned>(
 ) {
   require nodes.has(node)
   claim times_changed(rounds.map(round => numbers_of(nodes, round)), number_of(nodes, node))
-    == rounds.sum(round => round.count(entry => entry == node))
+    == times_listed(rounds, node)
 }

@@ -5,32 +5,28 @@ import ../search
 proof fn safe_rounds_protect_packets<Node: Key + Copy + Owned>(
   nodes: Set<Node>,
   graphs: Graphs,
-  before: Table<Node>,
-  after: Table<Node>,
+  move: Move<Node>,
   rounds: [List<Node>],
 ) {
-  require has_roles(nodes, graphs.old_hops, before), has_roles(nodes, graphs.new_hops, after)
+  require stands_for_move(nodes, graphs, move)
   require every_round_is_safe(graphs, rounds.map(round => numbers_of(nodes, round)))
-  claim protects_packets(before, after, rounds)
+  claim protects_packets(move, rounds)
 
   prove every r in 0..rounds.size {
     every path: List<Node> {
-      if is_flight(before, after, rounds[..r], rounds[r], path) {
-        has_no_repeats(path) and every i in 1..path.size {
-          not may_have_role(before, after, rounds[..r], rounds[r], path[i], :absent)
-        }
+      if is_flight(move, rounds[..r], rounds[r], path) {
+        is_unharmed(move, rounds[..r], rounds[r], path)
       }
     }
   } by {
-    flight_is_safe(nodes, graphs, before, after, rounds[..r], rounds[r], path)
+    flight_is_safe(nodes, graphs, move, rounds[..r], rounds[r], path)
   }
 }
 
 proof fn flight_is_safe<Node: Key + Copy + Owned>(
   nodes: Set<Node>,
   graphs: Graphs,
-  before: Table<Node>,
-  after: Table<Node>,
+  move: Move<Node>,
   earlier: [List<Node>],
   round: [Node],
   path: [Node],
@@ -38,13 +34,10 @@ proof fn flight_is_safe<Node: Key + Copy + Owned>(
   spec numbered = earlier.map(landed => numbers_of(nodes, landed))
   spec stages = stages_during(graphs, numbered, numbers_of(nodes, round))
 
-  require has_roles(nodes, graphs.old_hops, before), has_roles(nodes, graphs.new_hops, after)
-  require is_safe(graphs, stages), is_flight(before, after, earlier, round, path)
+  require stands_for_move(nodes, graphs, move)
+  require is_safe(graphs, stages), is_flight(move, earlier, round, path)
 
-  claim has_no_repeats(path)
-  claim every i in 1..path.size {
-    not may_have_role(before, after, earlier, round, path[i], :absent)
-  }
+  claim is_unharmed(move, earlier, round, path)
 
   walk = numbers_of(nodes, path)
   prove every i in 1..walk.size {
@@ -54,9 +47,7 @@ proof fn flight_is_safe<Node: Key + Copy + Owned>(
   }
 
   search.walk_is_path(graphs, stages, walk)
-  prove every i in 1..path.size {
-    not may_have_role(before, after, earlier, round, path[i], :absent)
-  } by {
+  prove every i in 1..path.size { not may_have_role(move, earlier, round, path[i], :absent) } by {
     search.hop_stays_present(graphs, stages, walk[i - 1], walk[i])
   }
 }

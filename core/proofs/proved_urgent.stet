@@ -1,5 +1,8 @@
 part of proved
 
+import ../planner { every_round_is_in_order, with_only_lower }
+import ../rollout { can_occur }
+
 proof fn same_changes_by_name<Node: Key + Copy + Owned>(
   nodes: Set<Node>,
   graphs: Graphs,
@@ -11,10 +14,7 @@ proof fn same_changes_by_name<Node: Key + Copy + Owned>(
   require changes_each_once(graphs, rounds.map(round => numbers_of(nodes, round)))
   claim has_same_changes(usual, rounds)
 
-  prove every node: Node {
-    rounds.sum(round => round.count(entry => entry == node))
-      == usual.sum(round => round.count(entry => entry == node))
-  } by {
+  prove every node: Node { times_listed(rounds, node) == times_listed(usual, node) } by {
     times_by_name(nodes, graphs, usual, node)
     times_by_name(nodes, graphs, rounds, node)  // The count is the same for both plans.
   }
@@ -31,7 +31,7 @@ proof fn times_by_name<Node: Key + Copy + Owned>(
   require graphs.node_count() <= nodes.size
   require changes_each_once(graphs, rounds.map(round => numbers_of(nodes, round)))
 
-  claim rounds.sum(round => round.count(entry => entry == node))
+  claim times_listed(rounds, node)
     == if n < graphs.node_count() and graphs.old_hops[n] != graphs.new_hops[n] { 1 } else { 0 }
 
   if n < graphs.node_count() { counted_by_name(nodes, rounds, node) }

@@ -1,47 +1,45 @@
 part of proved
 
+import ../auditor
+import ../rollout { changes_each_once, every_round_is_safe }
+import ../routes { Steps, arrives_within }
+
 proof fn sound_plan_is_harmless<Node: Key + Copy + Owned>(
   nodes: Set<Node>,
   graphs: Graphs,
-  before: Table<Node>,
-  after: Table<Node>,
+  move: Move<Node>,
   rounds: [List<Node>],
 ) {
   spec numbered = rounds.map(round => numbers_of(nodes, round))
 
-  require has_roles(nodes, graphs.old_hops, before), has_roles(nodes, graphs.new_hops, after)
+  require stands_for_move(nodes, graphs, move)
   require every_round_is_safe(graphs, numbered), changes_each_once(graphs, numbered)
 
-  claim is_harmless(before, after, rounds)
+  claim is_harmless(move, rounds)
 
-  prove every node: Node {
-    rounds.sum(round => round.count(entry => entry == node))
-      == if role_in(before, node) == role_in(after, node) { 0 } else { 1 }
-  } by {
-    changes_once_by_name(nodes, graphs, before, after, rounds, node)
+  prove every node: Node { times_listed(rounds, node) == changes_needed(move, node) } by {
+    changes_once_by_name(nodes, graphs, move, rounds, node)
   }
 
   prove every r in 0..rounds.size {
     every table: Table<Node> {
-      if is_partial_table(before, after, rounds[..r], rounds[r], table) { delivers_all(table) }
+      if is_partial_table(move, rounds[..r], rounds[r], table) { delivers_all(table) }
     }
   } by {
-    safe_table_delivers(nodes, graphs, before, after, rounds[..r], rounds[r], table)
+    safe_table_delivers(nodes, graphs, move, rounds[..r], rounds[r], table)
   }
 }
 
 proof fn changes_once_by_name<Node: Key + Copy + Owned>(
   nodes: Set<Node>,
   graphs: Graphs,
-  before: Table<Node>,
-  after: Table<Node>,
+  move: Move<Node>,
   rounds: [List<Node>],
   node: Node,
 ) {
-  require has_roles(nodes, graphs.old_hops, before), has_roles(nodes, graphs.new_hops, after)
+  require stands_for_move(nodes, graphs, move)
   require changes_each_once(graphs, rounds.map(round => numbers_of(nodes, round)))
-  claim rounds.sum(round => round.count(entry => entry == node))
-    == if role_in(before, node) == role_in(after, node) { 0 } else { 1 }
+  claim times_listed(rounds, node) == changes_needed(move, node)
 
   if nodes.has(node) { counted_by_name(nodes, rounds, node) }
 }
@@ -49,8 +47,7 @@ proof fn changes_once_by_name<Node: Key + Copy + Owned>(
 proof fn safe_table_delivers<Node: Key + Copy + Owned>(
   nodes: Set<Node>,
   graphs: Graphs,
-  before: Table<Node>,
-  after: Table<Node>,
+  move: Move<Node>,
   earlier: [List<Node>],
   round: [Node],
   table: Table<Node>,
@@ -58,12 +55,13 @@ proof fn safe_table_delivers<Node: Key + Copy + Owned>(
   spec numbered = earlier.map(landed => numbers_of(nodes, landed))
   spec stages = stages_during(graphs, numbered, numbers_of(nodes, round))
 
-  require has_roles(nodes, graphs.old_hops, before), has_roles(nodes, graphs.new_hops, after)
-  require rollout.is_safe(graphs, stages), is_partial_table(before, after, earlier, round, table)
+  require stands_for_move(nodes, graphs, move)
+  require rollout.is_safe(graphs, stages), is_partial_table(move, earlier, round, table)
 
   claim delivers_all(table)
 
-  numbers = range_list(0, graphs.node_count()).map(n => entry_in(nodes, graphs, before, table, n))
+  numbers =
+    range_list(0, graphs.node_count()).map(n => entry_in(nodes, graphs, move.before(), table, n))
   prove every n in 0..numbers.size { rollout.may_step(graphs, stages, n, numbers[n]) } by {
     changed_by_name(nodes, earlier, n)
   }
@@ -115,18 +113,17 @@ proof fn delivers_by_name<Node: Key + Copy + Owned>(
 proof fn stranding_by_name<Node: Key + Copy + Owned>(
   nodes: Set<Node>,
   graphs: Graphs,
-  before: Table<Node>,
-  after: Table<Node>,
+  move: Move<Node>,
   rounds: [List<Node>],
   state: Stranding<Node>,
 ) {
   spec numbered = rounds.map(round => numbers_of(nodes, round))
 
-  require has_roles(nodes, graphs.old_hops, before), has_roles(nodes, graphs.new_hops, after)
+  require stands_for_move(nodes, graphs, move)
   require names.knows_all(nodes, rounds)
   require auditor.has_flaw(graphs, numbered, names.number_flaw(nodes, :strands(state)))
 
-  claim can_happen(before, after, rounds, state)
+  claim can_happen(move, rounds, state)
 
   earlier = rounds[..state.round_index]
   sender = number_of(nodes, state.sender)
