@@ -12,7 +12,7 @@ import ./core/names {
 }
 import ./core/planner { every_round_is_full, every_round_is_in_order }
 import ./core/rollout { Graphs, changes_each_once, every_round_is_safe }
-import ./core/routes { has_no_repeats }
+import ./core/routes { destination_for, has_no_repeats }
 import ./core/tables {
   first_mentions, is_present, list_mentioned, number_table, stands_for_table, table_has_defect,
   table_has_no_defect,
@@ -42,7 +42,7 @@ pub fn Migration.new(
   new_hops: Map<Node, Node>,
 ) -> Migration<Node> fails BadGraph<Node> {
   claim if succeeds {
-    result.nodes.key_at(result.graphs.node_count()) == destination
+    result.nodes.key_at(destination_for(result.graphs.node_count())) == destination
       and stands_for(result.nodes, result.graphs.old_hops, old_hops)
       and stands_for(result.nodes, result.graphs.new_hops, new_hops)
   }

@@ -186,7 +186,7 @@ fn replay_round(edit schedule: Schedule, rounds: [List<Size>], round_index: Size
 
     proof entry_is_counted(rounds, round_index, at)
     proof schedule_is_sound(schedule)
-    if node >= schedule.graphs.node_count() or not schedule.graphs.differ_at(node) {
+    if not schedule.graphs.is_node(node) or not schedule.graphs.differ_at(node) {
       prove goes_wrong_at(schedule.graphs, rounds, round_index, at, :unchanged(node))
       return :unchanged(node)
     }

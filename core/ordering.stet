@@ -17,7 +17,7 @@ pub spec fn Ordering.suits(self, graphs: Graphs, stages: [Stage]) -> Bool {
 
 spec fn never_goes_back(graphs: Graphs, stages: [Stage], places: [Int]) -> Bool {
   stages.size == graphs.node_count()
-    and places.size == stages.size + 2
+    and places.size == graphs.slot_count()
     and every node in 0..stages.size {
       (stages[node] == :changed or places[node] <= places[graphs.old_hops[node]])
         and (stages[node] == :waiting or places[node] <= places[graphs.new_hops[node]])
@@ -103,7 +103,7 @@ fn Sort.new(graphs: Graphs, stages: [Stage]) -> Sort {
   proved require stages.size == graphs.node_count()
   claim result.respects_all(graphs, stages)
 
-  size = stages.size + 2
+  size = graphs.slot_count()
   var steps = List<Size?>.filled(2 * size, none), counts = List.filled(size, Size(0))
   for node, stage in stages {
     invariant every n in 0..node {

@@ -119,7 +119,7 @@ fn changed_nodes(graphs: Graphs, urgent: [Size]) -> List<Size> {
     }
 
     // The destination has a number too, and never changes.
-    if node >= graphs.node_count() or is_urgent[node] { continue }
+    if not graphs.is_node(node) or is_urgent[node] { continue }
     is_urgent[node] = true
     if graphs.differ_at(node) { nodes.push(node) }
   }

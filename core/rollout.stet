@@ -23,6 +23,12 @@ pub fn Graphs.new(take old_hops: List<Size>, take new_hops: List<Size>) -> Graph
 // The number of nodes, apart from the destination.
 pub fn Graphs.node_count(self) -> Size { @old_hops.size }
 
+pub fn Graphs.absent_hop(self) -> Size { routes.absent_hop(@node_count()) }
+pub fn Graphs.slot_count(self) -> Size { routes.slot_count(@node_count()) }
+
+// Whether this number is a node with hops of its own, and not the destination or absence.
+pub fn Graphs.is_node(self, number: Size) -> Bool { number < @node_count() }
+
 pub fn Graphs.differ_at(self, node: Size) -> Bool {
   require node < @node_count()
 
@@ -31,12 +37,12 @@ pub fn Graphs.differ_at(self, node: Size) -> Bool {
 
 // Whether this is a node that only the new graph has.
 pub fn Graphs.joins(self, node: Size) -> Bool {
-  node < @node_count() and @old_hops[node] > @node_count() and @differ_at(node)
+  @is_node(node) and @old_hops[node] == @absent_hop() and @differ_at(node)
 }
 
 // Whether this is a node that only the old graph has.
 pub fn Graphs.leaves(self, node: Size) -> Bool {
-  node < @node_count() and @new_hops[node] > @node_count() and @differ_at(node)
+  @is_node(node) and @new_hops[node] == @absent_hop() and @differ_at(node)
 }
 
 // A node is changing while its round is under way, and may then be using either of its hops.

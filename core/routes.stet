@@ -1,16 +1,30 @@
-// One next-hop graph, with numbers for nodes. In a list `hops`, node n forwards to `hops[n]`, and
-// the destination has the number `hops.size`. A node that's absent has the number after that in
-// place of a hop.
+// One next-hop graph, with numbers for nodes. In a list `hops`, node n forwards to `hops[n]`.
 
 part proofs/routes
 
+pub type NodeCount = Int where 0 <= it <= Size.max_items()
+
+// The hop of a node that forwards to the destination, which has no hop of its own.
+pub fn destination_hop(node_count: NodeCount) -> Size { node_count }
+
+// What a node that's absent has in place of a hop.
+pub fn absent_hop(node_count: NodeCount) -> Size { node_count + 1 }
+
+// The size of a list that any hop can index, with slots for the nodes, the destination and absence.
+pub fn slot_count(node_count: NodeCount) -> Size { node_count + 2 }
+
+// The same three numbers for claims, which check the code above and so mustn't call it.
+pub spec fn destination_for(node_count: Int) -> Int { node_count }
+pub spec fn absence_for(node_count: Int) -> Int { node_count + 1 }
+pub spec fn slots_for(node_count: Int) -> Int { node_count + 2 }
+
 // Whether every node is absent, or forwards to a node or the destination.
 pub spec fn is_graph(hops: [Size]) -> Bool {
-  every node in 0..hops.size { hops[node] <= hops.size + 1 }
+  every node in 0..hops.size { hops[node] < slots_for(hops.size) }
 }
 
 pub spec fn is_absent(hops: [Size], node: Int) -> Bool {
-  0 <= node < hops.size and hops[node] == hops.size + 1
+  0 <= node < hops.size and hops[node] == absence_for(hops.size)
 }
 
 // Whether no node forwards to one that's absent.
@@ -22,7 +36,7 @@ pub spec fn has_no_dead_end(hops: [Size]) -> Bool {
 pub spec fn arrives_within(hops: [Size], node: Int, steps: Int) -> Bool {
   decreases max(steps, 0)
 
-  node == hops.size
+  node == destination_for(hops.size)
     or (steps > 0 and 0 <= node < hops.size and arrives_within(hops, hops[node], steps - 1))
 }
 
@@ -65,11 +79,12 @@ pub fn find_cycle(hops: [Size]) -> List<Size>? {
       if is_seen[n] or (n < start and not is_absent(hops, n)) { arrives(hops, n) }
     }
 
-    if hops[start] > hops.size { continue }
+    if hops[start] == absent_hop(hops.size) { continue }
     path.clear()
     var node: Size = start
-    while node < hops.size and not is_seen[node] {
-      invariant is_walk(hops, path, node) and node <= hops.size and not is_absent(hops, node)
+    while node != destination_hop(hops.size) and not is_seen[node] {
+      invariant is_walk(hops, path, node) and not is_absent(hops, node)
+      invariant node < hops.size or node == destination_for(hops.size)
       invariant has_no_repeats(path) and every n in path { is_seen[n] }
       invariant start == if path.size == 0 { node } else { path[0] }
       invariant every n in 0..hops.size {

@@ -21,11 +21,11 @@ pub type Search {
   claim every node in 0..@marks.size { @marks[node] <= @number }
 
 pub spec fn Search.suits(self, graphs: Graphs) -> Bool {
-  @marks.size == graphs.node_count() + 2 and never_climbs(graphs, @levels)
+  @marks.size == graphs.slot_count() and never_climbs(graphs, @levels)
 }
 
 spec fn never_climbs(graphs: Graphs, levels: [u32]) -> Bool {
-  levels.size == graphs.node_count() + 2 and every node in 0..graphs.node_count() {
+  levels.size == graphs.slot_count() and every node in 0..graphs.node_count() {
     levels[graphs.old_hops[node]] <= levels[node] and levels[graphs.new_hops[node]] <= levels[node]
   }
 }
@@ -35,7 +35,7 @@ pub fn Search.new(graphs: Graphs) -> Search {
 
   Search {
     levels: find_levels(graphs),
-    marks: List.filled(graphs.node_count() + 2, 0),
+    marks: List.filled(graphs.slot_count(), 0),
     number: 0,
     visits: 0,
   }
@@ -45,8 +45,8 @@ pub fn Search.new(graphs: Graphs) -> Search {
 fn find_levels(graphs: Graphs) -> List<u32> {
   claim never_climbs(graphs, result)
 
-  both = graph.Graph.filled_by(graphs.node_count() + 2, (edit edges, node) => {
-    if node < graphs.node_count() {
+  both = graph.Graph.filled_by(graphs.slot_count(), (edit edges, node) => {
+    if graphs.is_node(node) {
       edges.add(graphs.old_hops[node])
       edges.add(graphs.new_hops[node])
     }
@@ -156,7 +156,7 @@ pub fn Search.find_loop(edit self, graphs: Graphs, stages: [Stage], node: Size) 
 fn Search.next_step(self, graphs: Graphs, stages: [Stage], node: Size, floor: u32) -> Size? {
   proved require @suits(graphs) and stages.size == graphs.node_count()
 
-  if node >= graphs.node_count() { return none }
+  if not graphs.is_node(node) { return none }
   old_hop = graphs.old_hops[node]
   if stages[node] != :changed and @needs_visit(old_hop, floor) { return old_hop }
   new_hop = graphs.new_hops[node]

@@ -16,7 +16,7 @@ pub type Senders {
 }
 
 pub spec fn Senders.suits(self, graphs: Graphs, stages: [Stage]) -> Bool {
-  @counts.size == graphs.node_count() + 2
+  @counts.size == graphs.slot_count()
     and (every hop in 0..@counts.size { @counts[hop] == count_senders(graphs, stages, hop) })
     and every node in 0..graphs.node_count() {
       @has_absent or not (is_absent(graphs.old_hops, node) or is_absent(graphs.new_hops, node))
@@ -47,16 +47,16 @@ pub fn Senders.new(graphs: Graphs) -> Senders {
   claim result.suits(graphs, rollout.stages_during(graphs, [], []))
 
   spec stages = rollout.stages_during(graphs, [], [])
-  absent = graphs.node_count() + 1
-  var counts = List.filled(absent + 1, Size(0))
+  var counts = List.filled(graphs.slot_count(), Size(0))
   for at, hop in graphs.old_hops {
-    invariant counts.size == absent + 1 and every other in 0..counts.size {
+    invariant counts.size == graphs.slot_count() and every other in 0..counts.size {
       counts[other] == range_list(0, at).count(node => still_sends(graphs, stages, node, other))
     }
 
     counts[hop] += 1
   }
 
+  absent = graphs.absent_hop()
   Senders { counts, has_absent: graphs.old_hops.has(absent) or graphs.new_hops.has(absent) }
 }
 

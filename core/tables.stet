@@ -3,7 +3,10 @@
 // destinations is a node that forwards to it.
 import ../reroute { BadGraph, Defect, Side }
 import ./names { name_all, name_of, number_of, numbers_of }
-import ./routes { all_arrive, find_cycle, has_no_repeats, is_cycle, is_graph }
+import ./routes {
+  absence_for, absent_hop, all_arrive, destination_hop, destination_for, find_cycle, has_no_repeats,
+  is_cycle, is_graph,
+}
 
 part proofs/tables
 
@@ -35,8 +38,8 @@ spec fn is_entry<Node: Key + Copy + Owned>(
   number: Size,
 ) -> Bool {
   if not (0 <= n < nodes.size) { return false }
-  if destinations.has(nodes.key_at(n)) { return number == nodes.size }
-  hop = hops.get(nodes.key_at(n)) else return number == nodes.size + 1
+  if destinations.has(nodes.key_at(n)) { return number == destination_for(nodes.size) }
+  hop = hops.get(nodes.key_at(n)) else return number == absence_for(nodes.size)
   number < nodes.size and nodes.key_at(number) == hop
 }
 
@@ -134,7 +137,7 @@ pub fn number_table<Node: Key + Copy + Owned>(
 
     node = name_of(nodes, n)
     if ends.has(node) {
-      numbers.push(nodes.size)
+      numbers.push(destination_hop(nodes.size))
     } else if hops.get(node) is some(hop) {
       if not (hops.has(hop) or ends.has(hop)) {
         fail BadGraph<Node> { side, defect: :no_next_hop(hop) }
@@ -142,7 +145,7 @@ pub fn number_table<Node: Key + Copy + Owned>(
 
       numbers.push(nodes.position(hop) else panic("every node that's present has a number"))
     } else {
-      numbers.push(nodes.size + 1)
+      numbers.push(absent_hop(nodes.size))
     }
   }
 

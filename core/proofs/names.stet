@@ -7,9 +7,11 @@ proof fn named_cycle_never_arrives<Node: Key + Copy + Owned>(
   cycle: [Node],
 ) {
   require stands_for(nodes, numbers, hops)
-  claim if is_named_cycle(nodes.key_at(numbers.size), hops, cycle) { not all_arrive(numbers) }
 
-  if is_named_cycle(nodes.key_at(numbers.size), hops, cycle) {
+  spec destination = nodes.key_at(routes.destination_for(numbers.size))
+  claim if is_named_cycle(destination, hops, cycle) { not all_arrive(numbers) }
+
+  if is_named_cycle(destination, hops, cycle) {
     routes.cycle_never_arrives(numbers, numbers_of(nodes, cycle))
   }
 }

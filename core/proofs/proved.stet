@@ -3,6 +3,7 @@ part of proved
 
 import ../names { number_of }
 import ../rollout { Graphs, times_changed }
+import ../routes { destination_for }
 
 // What a node does if this is its hop in `numbers`.
 spec fn role_of_hop<Node: Key + Copy + Owned>(
@@ -11,7 +12,7 @@ spec fn role_of_hop<Node: Key + Copy + Owned>(
   hop: Size,
 ) -> Role<Node> {
   if hop < nodes.size { return :forwards(nodes.key_at(hop)) }
-  if hop == numbers.size { :destination } else { :absent }
+  if hop == destination_for(numbers.size) { :destination } else { :absent }
 }
 
 // Whether each node does in `numbers` what it does in the table. The one destination that's given
@@ -25,7 +26,8 @@ spec fn has_roles<Node: Key + Copy + Owned>(
     and (every n in 0..numbers.size {
       role_in(table, nodes.key_at(n)) == role_of_hop(nodes, numbers, numbers[n])
     })
-    and (nodes.size == numbers.size or role_in(table, nodes.key_at(numbers.size)) is :destination)
+    and (nodes.size == numbers.size
+      or role_in(table, nodes.key_at(destination_for(numbers.size))) is :destination)
     and every node: Node { nodes.has(node) or role_in(table, node) is :absent }
 }
 

@@ -25,7 +25,7 @@ pub proof fn arrives_by_next_hop(hops: [Size], node: Int) {
 }
 
 proof fn walk_arrives(hops: [Size], path: [Size], end: Int) {
-  require is_walk(hops, path, end), end == hops.size or arrives(hops, end)
+  require is_walk(hops, path, end), end == destination_for(hops.size) or arrives(hops, end)
   claim every node in path { arrives(hops, node) }
   decreases path.size
 

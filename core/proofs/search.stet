@@ -1,5 +1,7 @@
 part of search
 
+import ../routes { destination_for, slots_for }
+
 // A cycle in the union of the possible steps is a cycle in some state that can occur.
 pub proof fn loop_is_unsafe(graphs: Graphs, stages: [Stage], cycle: [Size]) {
   require is_loop(graphs, stages, cycle)
@@ -24,7 +26,7 @@ spec fn hop_along(graphs: Graphs, stages: [Stage], cycle: [Size], node: Int) -> 
 // Whether no possible step leaves the region, which has a flag for each number that a hop can be.
 pub spec fn is_closed(graphs: Graphs, stages: [Stage], region: [Bool]) -> Bool {
   stages.size == graphs.node_count()
-    and region.size == stages.size + 2
+    and region.size == graphs.slot_count()
     and every node in 0..stages.size {
       if region[node] {
         (stages[node] == :changed or region[graphs.old_hops[node]])
@@ -57,14 +59,14 @@ spec fn differ_only_at(a: [Size], b: [Size], moved: Int) -> Bool {
 }
 
 spec fn stays_inside(hops: [Size], region: [Bool]) -> Bool {
-  region.size == hops.size + 2 and every node in 0..hops.size {
-    hops[node] <= hops.size + 1 and (not region[node] or region[hops[node]])
+  region.size == slots_for(hops.size) and every node in 0..hops.size {
+    hops[node] < slots_for(hops.size) and (not region[node] or region[hops[node]])
   }
 }
 
 proof fn redirect_arrives(a: [Size], b: [Size], moved: Int, region: [Bool]) {
   require differ_only_at(a, b, moved), all_arrive(a), stays_inside(a, region)
-  require b[moved] <= b.size + 1, region[b[moved]], not region[moved], has_no_dead_end(b)
+  require b[moved] < slots_for(b.size), region[b[moved]], not region[moved], has_no_dead_end(b)
   claim all_arrive(b)
 
   if not is_absent(b, moved) {
@@ -91,7 +93,7 @@ proof fn redirect_arrives(a: [Size], b: [Size], moved: Int, region: [Bool]) {
 // Traffic inside the region never meets the node that moved.
 proof fn arrives_inside(a: [Size], b: [Size], moved: Int, region: [Bool], node: Int, steps: Int) {
   require differ_only_at(a, b, moved), stays_inside(a, region), not region[moved]
-  require 0 <= node <= a.size, region[node], arrives_within(a, node, steps)
+  require 0 <= node <= destination_for(a.size), region[node], arrives_within(a, node, steps)
   claim arrives(b, node)
   decreases max(steps, 0)
 
@@ -108,7 +110,7 @@ proof fn arrives_through(a: [Size], b: [Size], moved: Int, node: Int, steps: Int
   claim arrives(b, node)
   decreases max(steps, 0)
 
-  if node != a.size and node != moved {
+  if node != destination_for(a.size) and node != moved {
     arrives_through(a, b, moved, a[node], steps - 1)
     routes.arrives_by_next_hop(b, node)
   }
@@ -124,7 +126,7 @@ spec fn Search.ruled_out(self, path: [Size], floor: u32) -> [Bool] {
 // Whether each old hop that the path could have taken, and didn't, is in the region.
 spec fn skips_only(graphs: Graphs, stages: [Stage], path: [Size], region: [Bool]) -> Bool {
   stages.size == graphs.node_count()
-    and region.size == stages.size + 2
+    and region.size == graphs.slot_count()
     and every i in 1..path.size {
       path[i - 1] < stages.size
         and (stages[path[i - 1]] == :changed
@@ -219,11 +221,11 @@ pub proof fn walk_is_path(graphs: Graphs, stages: [Stage], walk: [Size]) {
 // If a node can be a hop at some time in a safe round, it's present for all of that round.
 pub proof fn hop_stays_present(graphs: Graphs, stages: [Stage], node: Size, hop: Size) {
   require is_safe(graphs, stages), may_step(graphs, stages, node, hop), node != hop
-  claim not may_step(graphs, stages, hop, stages.size + 1)
+  claim not may_step(graphs, stages, hop, graphs.absent_hop())
 
-  if may_step(graphs, stages, hop, stages.size + 1) {
+  if may_step(graphs, stages, hop, graphs.absent_hop()) {
     hops = range_list(0, stages.size)
-      .map(n => hop_along(graphs, stages, [node, hop, Size(stages.size + 1)], n))
+      .map(n => hop_along(graphs, stages, [node, hop, graphs.absent_hop()], n))
     prove can_occur(graphs, stages, hops)
     prove is_absent(hops, hops[node])  // So that state would strand traffic.
   }
