@@ -32,7 +32,7 @@ pub spec fn every_round_is_full(graphs: Graphs, rounds: [List<Size>]) -> Bool {
   }
 }
 
-// A node's place in the queue for each round. Urgent nodes go by their first mention, and the
+// A node's turn in the queue for each round. Urgent nodes go by their first mention, and the
 // others follow by their numbers.
 pub spec fn rank(urgent: [Size], node: Int) -> Int {
   urgent.find_where(listed => listed == node) else (urgent.size + node)

@@ -1,5 +1,5 @@
 // A plan that's built one change at a time, and is safe at every point.
-import ./ordering { Ordering }
+import ./placement { Placement }
 import ./rollout {
   Graphs, Stage, can_occur, every_round_is_safe, is_safe, never_strands, stage_during,
   stages_during, times_changed,
@@ -15,7 +15,7 @@ pub type Schedule {
   pub readonly stages: List<Stage>,
   search: Search,
   senders: Senders,
-  ordering: Ordering,
+  placement: Placement,
   sort_count: Size,
   // What this round's searches may spend before the next sort. One that finds a loop isn't counted,
   // since no sort could have saved it.
@@ -24,7 +24,7 @@ pub type Schedule {
   claim @stages == stages_during(@graphs, @rounds, @open_round)
   claim every_round_is_safe(@graphs, @rounds) and is_safe(@graphs, @stages)
   claim @search.suits(@graphs) and @senders.suits(@graphs, @stages)
-  claim @ordering.suits(@graphs, @stages) and @visits_left >= 0
+  claim @placement.suits(@graphs, @stages) and @visits_left >= 0
   // A node that has left the waiting stage is listed once, and no other is listed.
   claim every node in 0..@stages.size {
     times_changed(@rounds, node) + @open_round.count(member => member == node)
@@ -52,7 +52,7 @@ pub fn Schedule.new(take graphs: Graphs) -> Schedule {
   Schedule {
     search: Search(graphs),
     senders: Senders(graphs),
-    ordering: Ordering.unsorted(),
+    placement: Placement.unsorted(),
     sort_count: 0,
     visits_left: visits_before_sort(graphs, 0),
     graphs,
@@ -99,16 +99,16 @@ pub fn Schedule.try_add(edit self, node: Size, upcoming: [Size]) -> Obstacle? {
   }
 
   proof senders.joins_without_stranding(@graphs, @stages, node)
-  if not @ordering.admits(@graphs, proof_only(@stages), node) {
+  if not @placement.admits(@graphs, proof_only(@stages), node) {
     if @search.find_loop(@graphs, @stages, node) is some(cycle) { return :loops(cycle) }
-    @ordering = Ordering.unsorted()  // An order that didn't admit this change no longer holds.
+    @placement = Placement.unsorted()  // A placement that didn't admit this change no longer holds.
     @visits_left -= @search.visits
   }
 
   @stages[node] = :changing
   @open_round.push(node)
   if @visits_left < 0 {
-    @ordering = Ordering.sorted(@graphs, @stages, upcoming)
+    @placement = Placement.sorted(@graphs, @stages, upcoming)
     @sort_count += 1
     @visits_left = visits_before_sort(@graphs, @sort_count)
   }

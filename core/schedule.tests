@@ -31,14 +31,14 @@ test "a sort changes no answer, and saves every search up to the next loop" (see
     var is_sorted = false
     for at, node in pending {
       if rng.below(8) == 0 {
-        schedule.ordering = Ordering.sorted(graphs, schedule.stages, pending[at..])
+        schedule.placement = Placement.sorted(graphs, schedule.stages, pending[at..])
         is_sorted = true
       }
 
       cycle = plain.find_loop(graphs, schedule.stages, node)
       if cycle is not none { is_sorted = false }
       if is_sorted {
-        expect schedule.ordering.admits(graphs, proof_only(schedule.stages), node)
+        expect schedule.placement.admits(graphs, proof_only(schedule.stages), node)
       }
 
       expect schedule.try_add(node, pending[at + 1..]) == cycle.map(nodes => Obstacle.loops(nodes))

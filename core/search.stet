@@ -52,7 +52,7 @@ fn find_levels(graphs: Graphs) -> List<u32> {
     }
   })
 
-  // The library documents this order, but has no claim of it, and every round's safety rests on it.
+  // The library documents this numbering, but doesn't claim it, and every round's safety needs it.
   levels = both.strongly_connected_components().labels
   for node in 0..graphs.node_count() {
     if max(levels[graphs.old_hops[node]], levels[graphs.new_hops[node]]) > levels[node] {

@@ -1,17 +1,17 @@
 // Shows that many changes can't loop, with one pass over the graphs in place of a search for each.
 //
-// If every possible step goes forward in some order of the nodes, a new hop that also goes forward
-// can't close a cycle. A topological sort finds such an order.
+// If the nodes can be placed in a line so that every possible step goes forward, a new hop that
+// also goes forward can't close a cycle. A topological sort finds such places.
 import ./rollout { Graphs, Stage, is_safe, never_strands }
 import ./routes { has_no_repeats }
 import ./search
 
-part proofs/ordering
+part proofs/placement
 
-// Each node's place in the order. One that's unsorted has no places, and admits no change.
-pub type Ordering { places: List<Int> }
+// Each node's place in the line. A placement that's unsorted has no places, and admits no change.
+pub type Placement { places: List<Int> }
 
-pub spec fn Ordering.suits(self, graphs: Graphs, stages: [Stage]) -> Bool {
+pub spec fn Placement.suits(self, graphs: Graphs, stages: [Stage]) -> Bool {
   @places.size == 0 or never_goes_back(graphs, stages, @places)
 }
 
@@ -24,11 +24,11 @@ spec fn never_goes_back(graphs: Graphs, stages: [Stage], places: [Int]) -> Bool 
     }
 }
 
-pub fn Ordering.unsorted() -> Ordering { Ordering { places: [] } }
+pub fn Placement.unsorted() -> Placement { Placement { places: [] } }
 
-// Returns an order that admits the upcoming changes, up to the first that could loop together with
-// those before it. It takes linear time, and ignores any entry that isn't a waiting node.
-pub fn Ordering.sorted(graphs: Graphs, stages: [Stage], upcoming: [Size]) -> Ordering {
+// Returns a placement that admits the upcoming changes, up to the first that could loop together
+// with those before it. It takes linear time, and ignores any entry that isn't a waiting node.
+pub fn Placement.sorted(graphs: Graphs, stages: [Stage], upcoming: [Size]) -> Placement {
   proved require stages.size == graphs.node_count()
   claim result.suits(graphs, stages)
   claim terminates
@@ -58,11 +58,11 @@ pub fn Ordering.sorted(graphs: Graphs, stages: [Stage], upcoming: [Size]) -> Ord
     sort.place_free_nodes()
   }
 
-  Ordering { places: sort.places }
+  Placement { places: sort.places }
 }
 
 // Whether the node's new hop goes forward. If it doesn't, only a search can tell whether it loops.
-pub fn Ordering.admits(self, graphs: Graphs, stages: ProofOnly<[Stage]>, node: Size) -> Bool {
+pub fn Placement.admits(self, graphs: Graphs, stages: ProofOnly<[Stage]>, node: Size) -> Bool {
   proved require @suits(graphs, stages) and stages.size == graphs.node_count()
   proved require node < stages.size and stages[node] == :waiting and is_safe(graphs, stages)
   spec joined = stages.with_item_at(node, :changing)

@@ -1,4 +1,4 @@
-part of ordering
+part of placement
 
 spec fn count_leading_to(steps: [Size?], node: Int) -> Int {
   steps.count(step => step is some(hop) and hop == node)

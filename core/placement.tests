@@ -3,12 +3,12 @@ fn rivals() -> Graphs { Graphs([4, 2, 4, 0], [1, 4, 3, 4]) }
 
 fn admits_after_sort(upcoming: [Size], node: Size) -> Bool {
   stages = List.filled(4, Stage.waiting)
-  Ordering.sorted(rivals(), stages, upcoming).admits(rivals(), proof_only(stages), node)
+  Placement.sorted(rivals(), stages, upcoming).admits(rivals(), proof_only(stages), node)
 }
 
-test "an order that's unsorted admits no change" {
+test "a placement that's unsorted admits no change" {
   stages = List.filled(4, Stage.waiting)
-  expect not Ordering.unsorted().admits(rivals(), proof_only(stages), each(0..4))
+  expect not Placement.unsorted().admits(rivals(), proof_only(stages), each(0..4))
 }
 
 test "of two changes that loop together, a sort admits the earlier" {
@@ -22,5 +22,5 @@ test "a sort goes by a node's first mention, and ignores the destination" {
 
 test "a sort doesn't admit a change that loops with the open round" {
   stages: List<Stage> = [:changing, :waiting, :waiting, :waiting]
-  expect not Ordering.sorted(rivals(), stages, [2, 0]).admits(rivals(), proof_only(stages), 2)
+  expect not Placement.sorted(rivals(), stages, [2, 0]).admits(rivals(), proof_only(stages), 2)
 }
