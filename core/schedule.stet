@@ -1,11 +1,11 @@
 // A plan that's built one change at a time, and is safe at every point.
-import ./placement { Placement }
+import ./loop_finder { LoopFinder }
 import ./rollout {
   Graphs, Stage, can_occur, every_round_is_safe, is_safe, never_strands, stage_during,
   stages_during, times_changed,
 }
 import ./routes { all_arrive }
-import ./search { Search, has_no_shortcut, is_loop }
+import ./search { has_no_shortcut, is_loop }
 import ./senders { Senders, would_strand }
 
 pub type Schedule {
@@ -13,18 +13,12 @@ pub type Schedule {
   pub readonly rounds: List<List<Size>>,
   pub readonly open_round: List<Size>,
   pub readonly stages: List<Stage>,
-  search: Search,
   senders: Senders,
-  placement: Placement,
-  sort_count: Size,
-  // What this round's searches may spend before the next sort. One that finds a loop isn't counted,
-  // since no sort could have saved it.
-  visits_left: Int,
+  loops: LoopFinder,
 }
   claim @stages == stages_during(@graphs, @rounds, @open_round)
   claim every_round_is_safe(@graphs, @rounds) and is_safe(@graphs, @stages)
-  claim @search.suits(@graphs) and @senders.suits(@graphs, @stages)
-  claim @placement.suits(@graphs, @stages) and @visits_left >= 0
+  claim @senders.suits(@graphs, @stages) and @loops.suits(@graphs, @stages)
   // A node that has left the waiting stage is listed once, and no other is listed.
   claim every node in 0..@stages.size {
     times_changed(@rounds, node) + @open_round.count(member => member == node)
@@ -50,11 +44,8 @@ pub fn Schedule.new(take graphs: Graphs) -> Schedule {
   }
 
   Schedule {
-    search: Search(graphs),
+    loops: LoopFinder(graphs),
     senders: Senders(graphs),
-    placement: Placement.unsorted(),
-    sort_count: 0,
-    visits_left: visits_before_sort(graphs, 0),
     graphs,
     rounds: [],
     open_round: [],
@@ -62,16 +53,8 @@ pub fn Schedule.new(take graphs: Graphs) -> Schedule {
   }
 }
 
-// A sort costs about as much as a few visits to each node. The first ones come soon, since they're
-// all that it takes if few changes wait. If many do, each sort helps less, so the gap grows until
-// sorts are a small part of the time.
-fn visits_before_sort(graphs: Graphs, sort_count: Size) -> Size {
-  graphs.node_count() * min(sort_count + 1, 32) / 2
-}
-
 // Adds a node's change to the open round, or else returns what's in its way. `upcoming` has the
-// entries that will be tried next in this round, and only affects speed. A sort clears them up to
-// the next that doesn't fit, so a round takes linear time, and that again for each that's refused.
+// entries that will be tried next in this round, and only affects speed.
 pub fn Schedule.try_add(edit self, node: Size, upcoming: [Size]) -> Obstacle? {
   proved require node < @stages.size and @stages[node] == :waiting and @graphs.differ_at(node)
   spec joined = (old @stages).with_item_at(node, :changing)
@@ -99,20 +82,11 @@ pub fn Schedule.try_add(edit self, node: Size, upcoming: [Size]) -> Obstacle? {
   }
 
   proof senders.joins_without_stranding(@graphs, @stages, node)
-  if not @placement.admits(@graphs, proof_only(@stages), node) {
-    if @search.find_loop(@graphs, @stages, node) is some(cycle) { return :loops(cycle) }
-    @placement = Placement.unsorted()  // A placement that didn't admit this change no longer holds.
-    @visits_left -= @search.visits
-  }
+  if @loops.find(@graphs, @stages, node) is some(cycle) { return :loops(cycle) }
 
   @stages[node] = :changing
   @open_round.push(node)
-  if @visits_left < 0 {
-    @placement = Placement.sorted(@graphs, @stages, upcoming)
-    @sort_count += 1
-    @visits_left = visits_before_sort(@graphs, @sort_count)
-  }
-
+  @loops.look_ahead(@graphs, @stages, upcoming)
   none
 }
 
@@ -141,7 +115,7 @@ pub fn Schedule.end_round(edit self) {
     if can_occur(@graphs, @stages, hops) { can_occur(@graphs, during, hops) }
   }
 
-  @visits_left = visits_before_sort(@graphs, @sort_count)
+  @loops.end_round()
   @rounds.push(replace(edit @open_round, []))
   prove every r in 0..@rounds.size { @rounds[..r] == (old @rounds)[..r] }
 }

@@ -15,8 +15,6 @@ pub type Search {
   // A node has been seen if its mark is the current search's number, so nothing needs clearing.
   marks: List<Int>,
   number: Int,
-  // How many nodes the latest search stepped to.
-  pub readonly visits: Size,
 }
   claim every node in 0..@marks.size { @marks[node] <= @number }
 
@@ -33,12 +31,7 @@ spec fn never_climbs(graphs: Graphs, levels: [u32]) -> Bool {
 pub fn Search.new(graphs: Graphs) -> Search {
   claim result.suits(graphs)
 
-  Search {
-    levels: find_levels(graphs),
-    marks: List.filled(graphs.slot_count(), 0),
-    number: 0,
-    visits: 0,
-  }
+  Search { levels: find_levels(graphs), marks: List.filled(graphs.slot_count(), 0), number: 0 }
 }
 
 // The levels are the strongly connected components of the two graphs together.
@@ -93,26 +86,29 @@ pub spec fn has_no_shortcut(graphs: Graphs, stages: [Stage], cycle: [Size]) -> B
   }
 }
 
-// Returns a loop that could form if `node` joined the round, or none if it can join safely.
-pub fn Search.find_loop(edit self, graphs: Graphs, stages: [Stage], node: Size) -> List<Size>? {
+pub type Finding =
+  | loops(List<Size>)
+  | safe(Size)  // The search had to visit this many nodes to be sure.
+
+// Looks for a loop that could form if `node` joined the round.
+pub fn Search.find_loop(edit self, graphs: Graphs, stages: [Stage], node: Size) -> Finding {
   proved require @suits(graphs) and stages.size == graphs.node_count()
   proved require node < stages.size and stages[node] == :waiting and is_safe(graphs, stages)
   spec joined = stages.with_item_at(node, :changing)
 
   proved require never_strands(graphs, joined)
 
-  claim (result is none) == is_safe(graphs, joined)
-  claim if result is some(cycle) { is_loop(graphs, joined, cycle) and cycle.last() == node }
-  claim if result is some(cycle) { has_no_shortcut(graphs, joined, cycle) }
+  claim (result is :safe(_)) == is_safe(graphs, joined)
+  claim if result is :loops(cycle) { is_loop(graphs, joined, cycle) and cycle.last() == node }
+  claim if result is :loops(cycle) { has_no_shortcut(graphs, joined, cycle) }
   claim @suits(graphs)
   claim terminates
 
   start = graphs.new_hops[node]
   floor = @levels[node]
   @number += 1
-  @visits = 0
   @marks[start] = @number
-  var path: List<Size> = [start]
+  var path: List<Size> = [start], visits: Size = 0
   while path.last() is some(last) {
     // Every node on the path is marked, so the search never adds one twice.
     invariant is_path(graphs, stages, path) and (path.size == 0 or path[0] == start)
@@ -130,13 +126,13 @@ pub fn Search.find_loop(edit self, graphs: Graphs, stages: [Stage], node: Size) 
     if last == node {
       proof loop_is_unsafe(graphs, joined, path)
       proof path_has_no_shortcut(graphs, stages, path, @ruled_out(path, floor))
-      return path
+      return :loops(path)
     }
 
     proof never_steps_back(graphs, stages, path)
     if @next_step(graphs, stages, last, floor) is some(next) {
       @marks[next] = @number
-      @visits += 1
+      visits += 1
       path.push(next)
     } else {
       _ = path.pop()
@@ -149,7 +145,7 @@ pub fn Search.find_loop(edit self, graphs: Graphs, stages: [Stage], node: Size) 
     node,
     range_list(0, @marks.size).map(n => @marks[n] == @number or @levels[n] < floor),
   )
-  none
+  :safe(visits)
 }
 
 // The old hop is tried first, so that a loop takes a new hop only where the old one leads to none.
