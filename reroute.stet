@@ -6,9 +6,9 @@ pub module
 must only panic explicitly
 
 import ./core/auditor
-import ./core/names {
-  has_defect, has_no_defect, is_first_unknown, knows_all, list_nodes, name_all, name_flaw,
-  number_flaw, number_hops, numbers_of, stands_for, stays_at,
+import ./core/names { is_first_unknown, knows_all, name_all, name_flaw, number_flaw, numbers_of }
+import ./core/one_destination {
+  has_defect, has_no_defect, list_nodes, number_hops, stands_for, stays_at,
 }
 import ./core/planner { every_round_is_full, every_round_is_in_order }
 import ./core/rollout { Graphs, changes_each_once, every_round_is_safe }

@@ -1,17 +1,0 @@
-part of names
-
-proof fn named_cycle_never_arrives<Node: Key + Copy + Owned>(
-  nodes: Set<Node>,
-  numbers: [Size],
-  hops: Map<Node, Node>,
-  cycle: [Node],
-) {
-  require stands_for(nodes, numbers, hops)
-
-  spec destination = nodes.key_at(routes.destination_for(numbers.size))
-  claim if is_named_cycle(destination, hops, cycle) { not all_arrive(numbers) }
-
-  if is_named_cycle(destination, hops, cycle) {
-    routes.cycle_never_arrives(numbers, numbers_of(nodes, cycle))
-  }
-}
