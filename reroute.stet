@@ -6,7 +6,10 @@ pub module
 must only panic explicitly
 
 import ./core/auditor
-import ./core/names { is_first_unknown, knows_all, name_all, name_flaw, number_flaw, numbers_of }
+import ./core/names {
+  is_first_unknown, knows_all, name_all, name_flaw, number_all, number_flaw, number_rounds,
+  numbers_of,
+}
 import ./core/one_destination {
   has_defect, has_no_defect, list_nodes, number_hops, stands_for, stays_at,
 }
@@ -162,12 +165,7 @@ pub fn Migration.plan_urgent(self, urgent: [Node]) -> List<List<Node>> fails Unk
 
   claim terminates
 
-  var numbers = List<Size>()
-  for node in urgent {
-    numbers.push(@nodes.position(node) else fail UnknownNode<Node> { node })
-  }
-
-  planner.plan(@graphs, numbers).map(round => name_all(@nodes, round))
+  planner.plan(@graphs, number_all(@nodes, urgent)).map(round => name_all(@nodes, round))
 }
 
 // Checks a plan in the form that `plan` returns. It gives none if the plan is safe and complete,
@@ -195,26 +193,8 @@ pub fn Migration.audit(self, rounds: [List<Node>]) -> Flaw<Node>? {
 
   claim terminates
 
-  var numbered = List<List<Size>>()
-  for round_index, round in rounds {
-    invariant numbered == @numbered(rounds[..round_index])
-    invariant knows_all(@nodes, rounds[..round_index])
-    invariant every numbers in numbered {
-      every n in numbers { n < @nodes.size }
-    }
-
-    var numbers = List<Size>()
-    for at, node in round {
-      invariant numbers == numbers_of(@nodes, round[..at])
-      invariant every n in numbers { n < @nodes.size }
-      invariant every name in round[..at] { @nodes.has(name) }
-
-      prove @nodes.has(node) or @numbered(rounds)[round_index][at] == @nodes.size
-      numbers.push(@nodes.position(node) else return :unknown(node))
-    }
-
-    numbered.push(numbers)
-  }
-
-  name_flaw(@nodes, try auditor.audit(@graphs, numbered))
+  numbered = number_rounds(@nodes, rounds) catch UnknownNode(slip) { return :unknown(slip.node) }
+  flaw = try auditor.audit(@graphs, numbered)
+  proof auditor.flaw_is_below(@graphs, numbered, flaw, @nodes.size)
+  name_flaw(@nodes, flaw)
 }

@@ -1,6 +1,6 @@
 // Translates between the caller's names and the numbers that the other modules use, for nodes,
 // plans and flaws. Whichever way a migration was made, a node's number is its position in `nodes`.
-import ../reroute { Flaw, Loop, Stranding }
+import ../reroute { Flaw, Loop, Stranding, UnknownNode }
 
 // A name that's unknown gets a number that no node has.
 pub spec fn number_of<Node: Key + Copy + Owned>(nodes: Set<Node>, name: Node) -> Size {
@@ -28,6 +28,52 @@ pub spec fn is_first_unknown<Node: Key + Copy + Owned>(
       rounds[r][at] == name and every earlier in rounds[r][..at] { nodes.has(earlier) }
     }
   }
+}
+
+// This fails at the first name that isn't a node.
+pub fn number_all<Node: Key + Copy + Owned>(nodes: Set<Node>, names: [Node]) -> List<Size>
+    fails UnknownNode<Node> {
+  claim fails == names.any(name => not nodes.has(name))
+  claim if succeeds { result == numbers_of(nodes, names) }
+  claim if fails UnknownNode { node } {
+    names.find(node) == names.find_where(name => not nodes.has(name)) and names.has(node)
+  }
+
+  var numbers = List<Size>()
+  numbers.reserve(names.size)
+  for at, node in names {
+    invariant numbers == numbers_of(nodes, names[..at])
+    invariant every name in names[..at] { nodes.has(name) }
+
+    numbers.push(nodes.position(node) else fail UnknownNode<Node> { node })
+  }
+
+  numbers
+}
+
+pub fn number_rounds<Node: Key + Copy + Owned>(
+  nodes: Set<Node>,
+  rounds: [List<Node>],
+) -> List<List<Size>> fails UnknownNode<Node> {
+  claim succeeds == knows_all(nodes, rounds)
+  claim if succeeds { result == rounds.map(round => numbers_of(nodes, round)) }
+  claim if succeeds {
+    every numbers in result {
+      every number in numbers { number < nodes.size }
+    }
+  }
+
+  claim if fails UnknownNode { node } { is_first_unknown(nodes, rounds, node) }
+
+  var numbered = List<List<Size>>()
+  for index, round in rounds {
+    invariant numbered == rounds[..index].map(names => numbers_of(nodes, names))
+    invariant knows_all(nodes, rounds[..index])
+
+    numbered.push(number_all(nodes, round))
+  }
+
+  numbered
 }
 
 // A caller's release checks generic code again without its `proved require` lines, and refuses an

@@ -1,5 +1,7 @@
 part of auditor
 
+import ../names { is_below }
+
 proof fn entry_is_counted(rounds: [List<Size>], r: Size, at: Size) {
   require r < rounds.size, at < rounds[r].size
 
@@ -188,6 +190,16 @@ proof fn flaw_breaks_a_rule(graphs: Graphs, rounds: [List<Size>], flaw: Flaw<Siz
     routes.dead_ends_never_arrive(hops)
     prove can_occur(graphs, stages_during(graphs, earlier, rounds[state.round_index]), hops)
   }
+}
+
+// A real flaw only mentions the graphs' nodes and the plan's entries, so all of them have names.
+pub proof fn flaw_is_below(graphs: Graphs, rounds: [List<Size>], flaw: Flaw<Size>, limit: Int) {
+  require has_flaw(graphs, rounds, flaw), graphs.node_count() <= limit
+  require every round in rounds {
+    every node in round { node < limit }
+  }
+
+  claim is_below(flaw, limit)
 }
 
 proof fn schedule_is_sound(schedule: Schedule) {
