@@ -4,7 +4,7 @@ part proofs/routes
 
 pub type NodeCount = Int where 0 <= it <= Size.max_items()
 
-// The hop of a node that forwards to the destination, which has no hop of its own.
+// The hop of a node that forwards to the destination, whose number comes after those of the nodes.
 pub fn destination_hop(node_count: NodeCount) -> Size { node_count }
 
 // What a node that's absent has in place of a hop.
@@ -82,7 +82,7 @@ pub fn find_cycle(hops: [Size]) -> List<Size>? {
     if hops[start] == absent_hop(hops.size) { continue }
     path.clear()
     var node: Size = start
-    while node != destination_hop(hops.size) and not is_seen[node] {
+    while node < destination_hop(hops.size) and not is_seen[node] {
       invariant is_walk(hops, path, node) and not is_absent(hops, node)
       invariant node < hops.size or node == destination_for(hops.size)
       invariant has_no_repeats(path) and every n in path { is_seen[n] }
