@@ -1,3 +1,5 @@
+import ./examples { rivals }
+
 // The chain 0 -> 1 -> 2 is reversed, and node 3 stays as it is.
 fn reversal() -> Graphs { Graphs([1, 2, 4, 0], [4, 0, 1, 0]) }
 
@@ -22,7 +24,7 @@ test "each node that differs has to change exactly once, and no other" {
 test "a loop is shown with just the changes that it needs" {
   expect audit(reversal(), [[0], [1, 2]])
     == :loops(Loop { round_index: 1, landed: [2], cycle: [1, 2] })
-  expect audit(Graphs([4, 2, 4, 0], [1, 4, 3, 4]), [[0, 1, 3, 2]])
+  expect audit(rivals(), [[0, 1, 3, 2]])
     == :loops(Loop { round_index: 0, landed: [0, 2], cycle: [3, 0, 1, 2] })
 }
 

@@ -1,5 +1,4 @@
-// Nodes 0 and 2 can each change, but not together.
-fn rivals() -> Graphs { Graphs([4, 2, 4, 0], [1, 4, 3, 4]) }
+import ./examples { rivals }
 
 fn admits_after_sort(upcoming: [Size], node: Size) -> Bool {
   stages = List.filled(4, Stage.waiting)

@@ -1,3 +1,5 @@
+import ./examples { rivals }
+
 test "graphs that agree need no rounds" {
   expect plan(Graphs([], [])) == []
   expect plan(Graphs([1, 2], [1, 2])) == []
@@ -13,7 +15,7 @@ test "a chain is reversed one node at a time" {
 }
 
 test "of two changes that only loop together, the lower node goes first" {
-  expect plan(Graphs([4, 2, 4, 0], [1, 4, 3, 4])) == [[0, 1, 3], [2]]
+  expect plan(rivals()) == [[0, 1, 3], [2]]
 }
 
 test "a route is built from its end, and taken down from its start" {
@@ -23,7 +25,7 @@ test "a route is built from its end, and taken down from its start" {
 }
 
 test "urgent nodes lead their round by their first mention, and win its ties" {
-  graphs = Graphs([4, 2, 4, 0], [1, 4, 3, 4])
+  graphs = rivals()
   expect plan(graphs, [2]) == [[2, 1, 3], [0]]
   expect plan(graphs, [3, 2, 3]) == [[3, 2, 1], [0]]
 }

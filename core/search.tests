@@ -1,3 +1,5 @@
+import ./examples { rivals }
+
 test "a node can't turn toward a neighbor until that neighbor's change has landed" {
   // 0 -> 1 -> destination becomes 1 -> 0 -> destination.
   graphs = Graphs([1, 2], [2, 0])
@@ -9,7 +11,7 @@ test "a node can't turn toward a neighbor until that neighbor's change has lande
 }
 
 test "two changes that are each safe alone can loop together" {
-  graphs = Graphs([4, 2, 4, 0], [1, 4, 3, 4])
+  graphs = rivals()
   var search = Search(graphs)
   expect search.find_loop(graphs, [:waiting, :waiting, :waiting, :waiting], each(0, 2)) is :safe(_)
   expect search.find_loop(graphs, [:changing, :waiting, :waiting, :waiting], 2)

@@ -31,3 +31,8 @@ pub fn verdict(change: Migration<Text>, rounds: [List<Text>]) -> Text {
   flaw = change.audit(rounds) else return "passed"
   "{flaw}"
 }
+
+pub fn refusal<Answer, Failure: Shown>(request: fn() -> Answer fails Failure) -> Text {
+  _ = request() catch e { return "{e}" }
+  "accepted"
+}

@@ -1,11 +1,6 @@
 // Migrations between whole tables, each with its own destinations.
 import reroute { BadGraph, Migration, Stranding }
-import ./helpers { migration, tables, verdict }
-
-fn refusal(old_graph: Str, new_graph: Str) -> Text {
-  _ = tables(old_graph, new_graph) catch e { return "{e}" }
-  "accepted"
-}
+import ./helpers { migration, refusal, tables, verdict }
 
 test "a page is renamed" {
   expect tables("/old | /a>/old", "/new | /a>/new /old>/new").plan() == [["/new"], ["/a", "/old"]]
@@ -93,22 +88,25 @@ test "nodes go in the order of their first mention" {
 }
 
 test "each graph is judged alone, the old one first" {
-  expect refusal("p | a>p", "p q | a>p q>p") == "in the new graph, the destination q forwards to p"
-  expect refusal("p | a>p b>a", "p | b>a") == "the new graph has no next hop for a"
-  expect refusal("| a>p", "p | a>p") == "the old graph has no next hop for p"
-  expect refusal("p | a>a", "p | a>z") == "the old graph has a loop: a -> a"
+  expect refusal(() => tables("p | a>p", "p q | a>p q>p"))
+    == "in the new graph, the destination q forwards to p"
+  expect refusal(() => tables("p | a>p b>a", "p | b>a")) == "the new graph has no next hop for a"
+  expect refusal(() => tables("| a>p", "p | a>p")) == "the old graph has no next hop for p"
+  expect refusal(() => tables("p | a>a", "p | a>z")) == "the old graph has a loop: a -> a"
 }
 
 test "a destination that forwards is reported before a missing hop, and that before a loop" {
-  expect refusal("p | a>a b>z p>y", "|") == "in the old graph, the destination p forwards to y"
-  expect refusal("p | a>a b>z", "|") == "the old graph has no next hop for z"
+  expect refusal(() => tables("p | a>a b>z p>y", "|"))
+    == "in the old graph, the destination p forwards to y"
+  expect refusal(() => tables("p | a>a b>z", "|")) == "the old graph has no next hop for z"
 }
 
 test "the new graph's defects go by the nodes' order too" {
   old_graph = "p | b>p a>p"
-  expect refusal(old_graph, "a b | a>y b>z") == "in the new graph, the destination b forwards to z"
-  expect refusal(old_graph, "| a>y b>z") == "the new graph has no next hop for z"
-  expect refusal(old_graph, "| a>b b>a") == "the new graph has a loop: b -> a -> b"
+  expect refusal(() => tables(old_graph, "a b | a>y b>z"))
+    == "in the new graph, the destination b forwards to z"
+  expect refusal(() => tables(old_graph, "| a>y b>z")) == "the new graph has no next hop for z"
+  expect refusal(() => tables(old_graph, "| a>b b>a")) == "the new graph has a loop: b -> a -> b"
 }
 
 const site_size = 100_000

@@ -1,6 +1,6 @@
 // Plans in which some nodes are urgent.
 import reroute { Migration, UnknownNode }
-import ./helpers { migration, tables, verdict }
+import ./helpers { migration, refusal, tables, verdict }
 
 // The changes to a and b can't share a round, though either could go first.
 fn rivals() -> Migration<Text> { migration("a>gw b>gw c>b", "a>c b>a c>gw") }
@@ -31,20 +31,16 @@ test "a listed node with nothing to change is ignored" {
   expect migration(spokes, spokes).plan_urgent(["hub", "gw", "b"]) == []
 }
 
-fn refusal(change: Migration<Text>, urgent: [Text]) -> Text {
-  _ = change.plan_urgent(urgent) catch UnknownNode(unknown) { return "{unknown}" }
-  "accepted"
-}
-
 test "the first name that's in neither graph fails the request" {
   expect bypass().plan_urgent(["b", "zz", "yy"]) fails UnknownNode { node: "zz" }
-  expect refusal(bypass(), ["b", "zz", "yy"]) == "zz isn't in the graphs"
-  expect refusal(migration(spokes, spokes), ["zz"]) == "zz isn't in the graphs"
-  expect refusal(tables("p |", "q |"), ["p", "q", "zz"]) == "zz isn't in the graphs"
+  expect refusal(() => bypass().plan_urgent(["b", "zz", "yy"])) == "zz isn't in the graphs"
+  expect refusal(() => migration(spokes, spokes).plan_urgent(["zz"])) == "zz isn't in the graphs"
+  expect refusal(() => tables("p |", "q |").plan_urgent(["p", "q", "zz"]))
+    == "zz isn't in the graphs"
 }
 
 test "if both graphs are empty, only an empty list is accepted" {
-  expect refusal(tables("|", "|"), ["a"]) == "a isn't in the graphs"
+  expect refusal(() => tables("|", "|").plan_urgent(["a"])) == "a isn't in the graphs"
   expect tables("|", "|").plan_urgent([]) == []
 }
 
