@@ -191,7 +191,7 @@ Nor do short cycles make a tangle small, since they can link up. A reversed chai
 
 A list of urgent nodes costs one lookup for each name, and these bounds hold with any list. But a list can change how many changes wait, just as reordering the maps can, and so make planning faster or slower.
 
-None of that is proved. bench/tangles.stet tests the two rules at the top, and bench/main.stet measured these, which take longer on a busy machine:
+None of that is proved. test/programs/tangles.stet tests the two rules at the top, and bench/main.stet measured these, which take longer on a busy machine:
 
 | Migration | Nodes | Rounds | Plan | Audit |
 |-|-:|-:|-:|-:|
