@@ -294,7 +294,8 @@ test "the plan is right for larger random graphs" (seed: u64) {
 }
 
 test "the audit is right however three nodes are put in rounds or left out" {
-  for model in all_models(3) {
+  set_time_limit(120s)
+  for model in all_models(3) + all_table_models(3) {
     for turns in all_maps(3, 4) {
       model.check_audit(List.filled_by(3, index => turns.filter((_, turn) => turn == index).keys()))
     }
@@ -362,16 +363,30 @@ fn port_flaw(flaw: Flaw<Int>) -> Flaw<Port> {
   }
 }
 
-test "records get the same plans and verdicts as numbers" (seed: u64) {
-  var rng = random.new(seed)
-  model = random_model(edit rng)
-  numbers = Migration(destination, model.old_hops, model.new_hops)
-  ports = Migration(port_of(destination), port_hops(model.old_hops), port_hops(model.new_hops))
+fn check_records(edit rng: random.Rng, model: Model, ports: Migration<Port>) {
   expect ports.plan() == port_rounds(model.plan())
+  urgent = random_urgent(edit rng, model)
+  expect ports.plan_urgent(urgent.map(port_of)) == port_rounds(model.plan(urgent))
   for _ in 0..10 {
     rounds = spoiled_plan(edit rng, model)
-    expect ports.audit(port_rounds(rounds)) == numbers.audit(rounds).map(port_flaw)
+    expect ports.audit(port_rounds(rounds)) == model.migration.audit(rounds).map(port_flaw)
   }
+}
+
+test "records get the same plans and verdicts as numbers, in graphs and in tables" (seed: u64) {
+  var rng = random.new(seed)
+  model = random_model(edit rng)
+  graphs = Migration(port_of(destination), port_hops(model.old_hops), port_hops(model.new_hops))
+  check_records(edit rng, model, graphs)
+
+  (before, after) = random_tables(edit rng)
+  tables = Migration.of_tables(
+    before.destinations.map(port_of),
+    port_hops(before.hops),
+    after.destinations.map(port_of),
+    port_hops(after.hops),
+  )
+  check_records(edit rng, Model.of_tables(before, after), tables)
 }
 
 // Of the destination and two nodes, each points at one of those, at a stranger, or has no entry.
@@ -443,38 +458,12 @@ test "the plan is right for every pair of tables of up to four nodes" {
   for model in models { model.check_plan() }
 }
 
-test "the audit is right however three nodes of two tables are put in rounds or left out" {
-  set_time_limit(120s)
-  for model in all_table_models(3) {
-    for turns in all_maps(3, 4) {
-      model.check_audit(List.filled_by(3, index => turns.filter((_, turn) => turn == index).keys()))
-    }
-  }
-}
-
 test "the plan and the audit are right for larger random tables" (seed: u64) {
   var rng = random.new(seed)
   (before, after) = random_tables(edit rng)
   model = Model.of_tables(before, after)
   model.check_plan()
   for _ in 0..20 { model.check_audit(spoiled_plan(edit rng, model)) }
-}
-
-test "tables of records get the same plans and verdicts as numbers" (seed: u64) {
-  var rng = random.new(seed)
-  (before, after) = random_tables(edit rng)
-  model = Model.of_tables(before, after)
-  ports = Migration.of_tables(
-    before.destinations.map(port_of),
-    port_hops(before.hops),
-    after.destinations.map(port_of),
-    port_hops(after.hops),
-  )
-  expect ports.plan() == port_rounds(model.plan())
-  for _ in 0..10 {
-    rounds = spoiled_plan(edit rng, model)
-    expect ports.audit(port_rounds(rounds)) == model.migration.audit(rounds).map(port_flaw)
-  }
 }
 
 // Each of two nodes may be a destination, and points at a node or a stranger, or has no entry.
@@ -527,12 +516,4 @@ test "the plan is right for random urgent nodes in larger graphs and tables" (se
   for model in [random_model(edit rng), Model.of_tables(before, after)] {
     for _ in 0..5 { model.check_urgent_plan(random_urgent(edit rng, model)) }
   }
-}
-
-test "urgent records get the same plans as numbers" (seed: u64) {
-  var rng = random.new(seed)
-  model = random_model(edit rng)
-  ports = Migration(port_of(destination), port_hops(model.old_hops), port_hops(model.new_hops))
-  urgent = random_urgent(edit rng, model)
-  expect ports.plan_urgent(urgent.map(port_of)) == port_rounds(model.plan(urgent))
 }
