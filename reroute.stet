@@ -131,7 +131,8 @@ pub fn Migration.of_tables(
 }
 
 // Returns the nodes to change to what the new graph says, round by round. A round's changes may
-// land in any order, but all of them have to land before the next round starts.
+// land in any order. Before the next round starts, all of them have to land, and then the traffic
+// that's in flight has to drain. A packet that's in flight during two rounds can be lost.
 pub fn Migration.plan(self) -> List<List<Node>> {
   claim every_round_is_safe(@graphs, @numbered(result))
   claim changes_each_once(@graphs, @numbered(result))

@@ -1,6 +1,10 @@
 // Checks graphs that each have their own destinations, and numbers their nodes as the other modules
 // expect. Those know only one destination, so here that has no name, and each of the caller's
 // destinations is a node that forwards to it.
+//
+// `stet prove` lists this file's invariants as not proved, "since this program doesn't build their
+// code". That does no harm. The program is demo/main.stet, which makes no whole tables, and the
+// same run proves them for proved.stet, which does.
 import ../reroute { BadGraph, Defect, Side }
 import ./names { name_all, name_of, number_of, numbers_of }
 import ./routes {

@@ -17,7 +17,8 @@ fn main() {
   ])
   migration = Migration<Text>("gateway", old_hops, new_hops)
 
-  // Send a round's changes in any order, and wait until all have landed before starting the next.
+  // Send a round's changes in any order. Before starting the next, wait until all have landed, and
+  // then let the traffic that's in flight drain.
   for index, round in migration.plan() {
     changes = round.map(node => "{node} -> {new_hops[node]}")
     Console.print("round {index + 1}: {changes.join(", ")}")
