@@ -41,10 +41,7 @@ pub fn number_all<Node: Key + Copy + Owned>(nodes: Set<Node>, names: [Node]) -> 
 
   var numbers = List<Size>()
   numbers.reserve(names.size)
-  for at, node in names {
-    invariant numbers == numbers_of(nodes, names[..at])
-    invariant every name in names[..at] { nodes.has(name) }
-
+  for node in names {
     numbers.push(nodes.position(node) else fail UnknownNode<Node> { node })
   }
 
@@ -66,12 +63,7 @@ pub fn number_rounds<Node: Key + Copy + Owned>(
   claim if fails UnknownNode { node } { is_first_unknown(nodes, rounds, node) }
 
   var numbered = List<List<Size>>()
-  for index, round in rounds {
-    invariant numbered == rounds[..index].map(names => numbers_of(nodes, names))
-    invariant knows_all(nodes, rounds[..index])
-
-    numbered.push(number_all(nodes, round))
-  }
+  for round in rounds { numbered.push(number_all(nodes, round)) }
 
   numbered
 }

@@ -129,10 +129,6 @@ fn changed_nodes(graphs: Graphs, urgent: [Size]) -> List<Size> {
       n < is_urgent.size and graphs.differ_at(n) and rank(urgent, n) < urgent.size + node
     }
 
-    invariant every n in 0..is_urgent.size {
-      if (is_urgent[n] or n < node) and graphs.differ_at(n) { nodes.has(n) }
-    }
-
     if graphs.differ_at(node) and not is_urgent[node] { nodes.push(node) }
   }
 

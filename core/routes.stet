@@ -84,7 +84,6 @@ pub fn find_cycle(hops: [Size]) -> List<Size>? {
     var node: Size = start
     while node < destination_hop(hops.size) and not is_seen[node] {
       invariant is_walk(hops, path, node) and not is_absent(hops, node)
-      invariant node < hops.size or node == destination_for(hops.size)
       invariant has_no_repeats(path) and every n in path { is_seen[n] }
       invariant start == if path.size == 0 { node } else { path[0] }
       invariant every n in 0..hops.size {

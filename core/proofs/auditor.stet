@@ -167,9 +167,6 @@ proof fn dead_end_is_shown(graphs: Graphs, rounds: [List<Size>], at: Size, state
   prove can_occur(graphs, stages, unlanded)
   routes.dead_ends_never_arrive(unlanded)
   routes.is_not_its_own_hop(graphs.old_hops, state.entry)
-  if is_absent(graphs.new_hops, state.entry) {
-    prove stages[state.sender] != :changed and unlanded[state.sender] == state.entry
-  }
 }
 
 proof fn flaw_breaks_a_rule(graphs: Graphs, rounds: [List<Size>], flaw: Flaw<Size>) {

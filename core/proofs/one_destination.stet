@@ -11,8 +11,6 @@ proof fn cycle_is_named<Node: Key + Copy + Owned>(
   require routes.is_cycle(numbers, cycle), has_no_repeats(cycle), numbers_of(nodes, names) == cycle
   claim is_named_cycle(nodes.key_at(routes.destination_for(numbers.size)), hops, names)
   claim has_no_repeats(names)
-
-  prove every at in 0..names.size { names[at] == nodes.key_at(cycle[at]) }
 }
 
 proof fn named_cycle_never_arrives<Node: Key + Copy + Owned>(

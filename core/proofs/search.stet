@@ -226,7 +226,6 @@ pub proof fn hop_stays_present(graphs: Graphs, stages: [Stage], node: Size, hop:
   if may_step(graphs, stages, hop, graphs.absent_hop()) {
     hops = range_list(0, stages.size)
       .map(n => hop_along(graphs, stages, [node, hop, graphs.absent_hop()], n))
-    prove can_occur(graphs, stages, hops)
     prove is_absent(hops, hops[node])  // So that state would strand traffic.
   }
 }

@@ -39,9 +39,5 @@ proof fn sound_table_has_no_defect<Node: Key + Copy + Owned>(
     if defect is :cycle(cycle) and is_table_cycle(destinations, hops, cycle) {
       routes.cycle_never_arrives(numbers, numbers_of(nodes, cycle))
     }
-
-    if defect is :listed_destination_forwards(node, _) {
-      prove not is_leaky(destinations, hops, node)
-    }
   }
 }
