@@ -207,8 +207,6 @@ fn replay_round(edit schedule: Schedule, rounds: [List<Size>], round_index: Size
 
     if obstacle is some(:loops(cycle)) {
       landed = changes_on_cycle(schedule.graphs, schedule.stages, cycle)
-      prove every member in landed { member == node or schedule.stages[member] == :changing }
-      prove every member in landed { member == node or round[..at].has(member) }
       proof landing_closes_cycle(
         schedule.graphs, schedule.rounds, schedule.open_round, node, cycle, landed,
       )

@@ -56,6 +56,7 @@ proof fn landing_closes_cycle(
   require lists_needed(graphs, stages, cycle, cycle.size, landed)
 
   claim is_cycle(hops_after(graphs, earlier, landed), cycle)
+  claim every node in landed { node == added or round.has(node) }
 
   hops = hops_after(graphs, earlier, landed)
   prove every at in 0..cycle.size {
