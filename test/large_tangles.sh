@@ -6,7 +6,7 @@ set -eu
 
 scratch=$(mktemp -d)
 trap 'rm -rf "$scratch"' EXIT
-stet build test/programs/tangles.stet -o "$scratch/tangles"
+stet build tests/tangles.stet -o "$scratch/tangles"
 
 for seed in 1 2 3 4 5 6 7 8; do
   echo "seed $seed"

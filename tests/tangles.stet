@@ -1,5 +1,6 @@
 // Draws a large tangle in which only a few changes have to wait, and plans and audits it in a drawn
-// order. It panics if an answer is wrong or slow. The argument is a seed.
+// order. It panics if an answer is wrong or slow. The argument is a seed. It times an optimized
+// build, so test/large_tangles.sh builds and runs it.
 import random
 import reroute { Migration }
 
