@@ -3,7 +3,7 @@
 // If the nodes can be placed in a line so that every possible step goes forward, a new hop that
 // also goes forward can't close a cycle. A topological sort finds such places.
 import ./rollout { Graphs, Stage, is_safe, never_strands }
-import ./routes { has_no_repeats }
+import ./routes { has_no_repeats, slots_for }
 import ./search
 
 part proofs/placement
@@ -17,7 +17,7 @@ pub spec fn Placement.suits(self, graphs: Graphs, stages: [Stage]) -> Bool {
 
 spec fn never_goes_back(graphs: Graphs, stages: [Stage], places: [Int]) -> Bool {
   stages.size == graphs.node_count()
-    and places.size == graphs.slot_count()
+    and places.size == slots_for(graphs.node_count())
     and every node in 0..stages.size {
       (stages[node] == :changed or places[node] <= places[graphs.old_hops[node]])
         and (stages[node] == :waiting or places[node] <= places[graphs.new_hops[node]])

@@ -3,7 +3,7 @@ import ./rollout {
   Graphs, Stage, can_occur, changes_each_once, every_round_is_safe, is_safe, stages_during,
   times_changed,
 }
-import ./routes { Steps, arrives, arrives_within, is_absent }
+import ./routes { Steps, absence_for, arrives, arrives_within, is_absent, slots_for }
 import ./schedule { Schedule }
 import ./search { is_closed }
 import ./senders { still_sends, would_strand }

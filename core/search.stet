@@ -5,7 +5,9 @@
 // when it leads back to the node.
 import graph
 import ./rollout { Graphs, Stage, can_occur, is_safe, may_step, never_strands }
-import ./routes { Steps, all_arrive, arrives, arrives_within, has_no_dead_end, is_absent, is_cycle }
+import ./routes {
+  Steps, all_arrive, arrives, arrives_within, has_no_dead_end, is_absent, is_cycle, slots_for,
+}
 
 part proofs/search
 
@@ -19,11 +21,11 @@ pub type Search {
   claim every node in 0..@marks.size { @marks[node] <= @number }
 
 pub spec fn Search.suits(self, graphs: Graphs) -> Bool {
-  @marks.size == graphs.slot_count() and never_climbs(graphs, @levels)
+  @marks.size == slots_for(graphs.node_count()) and never_climbs(graphs, @levels)
 }
 
 spec fn never_climbs(graphs: Graphs, levels: [u32]) -> Bool {
-  levels.size == graphs.slot_count() and every node in 0..graphs.node_count() {
+  levels.size == slots_for(graphs.node_count()) and every node in 0..graphs.node_count() {
     levels[graphs.old_hops[node]] <= levels[node] and levels[graphs.new_hops[node]] <= levels[node]
   }
 }

@@ -3,7 +3,7 @@
 // That can happen in two ways. The node's new hop may not have joined yet, or the node may be
 // leaving while another still forwards to it. Neither needs any other change of the round to land.
 import ./rollout { Graphs, Stage, can_occur, is_safe, never_strands }
-import ./routes { has_no_dead_end, is_absent }
+import ./routes { has_no_dead_end, is_absent, slots_for }
 
 part proofs/senders
 
@@ -16,7 +16,7 @@ pub type Senders {
 }
 
 pub spec fn Senders.suits(self, graphs: Graphs, stages: [Stage]) -> Bool {
-  @counts.size == graphs.slot_count()
+  @counts.size == slots_for(graphs.node_count())
     and (every hop in 0..@counts.size { @counts[hop] == count_senders(graphs, stages, hop) })
     and every node in 0..graphs.node_count() {
       @has_absent or not (is_absent(graphs.old_hops, node) or is_absent(graphs.new_hops, node))
@@ -49,7 +49,7 @@ pub fn Senders.new(graphs: Graphs) -> Senders {
   spec stages = rollout.stages_during(graphs, [], [])
   var counts = List.filled(graphs.slot_count(), Size(0))
   for at, hop in graphs.old_hops {
-    invariant counts.size == graphs.slot_count() and every other in 0..counts.size {
+    invariant counts.size == slots_for(graphs.node_count()) and every other in 0..counts.size {
       counts[other] == range_list(0, at).count(node => still_sends(graphs, stages, node, other))
     }
 

@@ -14,7 +14,7 @@ spec fn Sort.respects(self, at: Int, hop: Size) -> Bool {
 
 spec fn Sort.respects_all(self, graphs: Graphs, stages: [Stage]) -> Bool {
   stages.size == graphs.node_count()
-    and @places.size == graphs.slot_count()
+    and @places.size == slots_for(graphs.node_count())
     and every node in 0..stages.size {
       (stages[node] == :changed or @respects(2 * node, graphs.old_hops[node]))
         and (stages[node] == :waiting or @respects(2 * node + 1, graphs.new_hops[node]))

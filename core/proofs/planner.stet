@@ -39,7 +39,7 @@ proof fn some_change_fits(graphs: Graphs, stages: [Stage], node: Size) {
     } by {
       if not would_strand(graphs, stages, n) {
         senders.joins_without_stranding(graphs, stages, n)
-        search.joins_safely(graphs, stages, n, new_route(graphs, graphs.absent_hop(), 0))
+        search.joins_safely(graphs, stages, n, new_route(graphs, absence_for(stages.size), 0))
       }
     }
 
@@ -80,7 +80,8 @@ spec fn passes(hops: [Size], node: Int, steps: Int, other: Int) -> Bool {
 }
 
 spec fn new_route(graphs: Graphs, node: Int, steps: Int) -> [Bool] {
-  range_list(0, graphs.slot_count()).map(other => passes(graphs.new_hops, node, steps, other))
+  range_list(0, slots_for(graphs.node_count()))
+    .map(other => passes(graphs.new_hops, node, steps, other))
 }
 
 proof fn route_is_settled(graphs: Graphs, stages: [Stage], node: Size, steps: Int) {

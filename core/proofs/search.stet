@@ -1,6 +1,6 @@
 part of search
 
-import ../routes { destination_for, slots_for }
+import ../routes { absence_for, destination_for }
 
 // A cycle in the union of the possible steps is a cycle in some state that can occur.
 pub proof fn loop_is_unsafe(graphs: Graphs, stages: [Stage], cycle: [Size]) {
@@ -26,7 +26,7 @@ spec fn hop_along(graphs: Graphs, stages: [Stage], cycle: [Size], node: Int) -> 
 // Whether no possible step leaves the region, which has a flag for each number that a hop can be.
 pub spec fn is_closed(graphs: Graphs, stages: [Stage], region: [Bool]) -> Bool {
   stages.size == graphs.node_count()
-    and region.size == graphs.slot_count()
+    and region.size == slots_for(graphs.node_count())
     and every node in 0..stages.size {
       if region[node] {
         (stages[node] == :changed or region[graphs.old_hops[node]])
@@ -126,7 +126,7 @@ spec fn Search.ruled_out(self, path: [Size], floor: u32) -> [Bool] {
 // Whether each old hop that the path could have taken, and didn't, is in the region.
 spec fn skips_only(graphs: Graphs, stages: [Stage], path: [Size], region: [Bool]) -> Bool {
   stages.size == graphs.node_count()
-    and region.size == graphs.slot_count()
+    and region.size == slots_for(graphs.node_count())
     and every i in 1..path.size {
       path[i - 1] < stages.size
         and (stages[path[i - 1]] == :changed
@@ -221,11 +221,11 @@ pub proof fn walk_is_path(graphs: Graphs, stages: [Stage], walk: [Size]) {
 // If a node can be a hop at some time in a safe round, it's present for all of that round.
 pub proof fn hop_stays_present(graphs: Graphs, stages: [Stage], node: Size, hop: Size) {
   require is_safe(graphs, stages), may_step(graphs, stages, node, hop), node != hop
-  claim not may_step(graphs, stages, hop, graphs.absent_hop())
+  claim not may_step(graphs, stages, hop, absence_for(stages.size))
 
-  if may_step(graphs, stages, hop, graphs.absent_hop()) {
+  if may_step(graphs, stages, hop, absence_for(stages.size)) {
     hops = range_list(0, stages.size)
-      .map(n => hop_along(graphs, stages, [node, hop, graphs.absent_hop()], n))
+      .map(n => hop_along(graphs, stages, [node, hop, Size(absence_for(stages.size))], n))
     prove is_absent(hops, hops[node])  // So that state would strand traffic.
   }
 }

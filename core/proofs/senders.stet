@@ -5,7 +5,7 @@ proof fn landing_drops_a_sender(graphs: Graphs, stages: [Stage], node: Size) {
 
   spec landed = stages.with_item_at(node, :changed)
 
-  claim every hop in 0..graphs.slot_count() {
+  claim every hop in 0..slots_for(graphs.node_count()) {
     count_senders(graphs, landed, hop)
       == count_senders(graphs, stages, hop) - if hop == graphs.old_hops[node] { 1 } else { 0 }
   }
