@@ -135,7 +135,7 @@ Otherwise, time depends on the largest *tangle*, which is a set of nodes that ca
 
 **Planning can take minutes even if all routes are short.** Two unrelated random trees have routes of only tens of hops, but they make a large tangle in which thousands of changes wait. At 400,000 nodes, they took over ten minutes.
 
-bench/main.stet measured these times, and has more shapes to try:
+bench/main.stet, which has more shapes to try, measured these times. They can be several times longer on a busy machine.
 
 | Migration | Nodes | Rounds | Plan | Audit |
 |-|-:|-:|-:|-:|
